@@ -1,0 +1,44 @@
+import ./samples { dates, on }
+
+test "a time is read with the day that it's on" {
+  expect Time.read("00:00") == Time { minutes: 0 }
+  expect Time.read("23:59") == Time { minutes: 1439 }
+  expect Time.read("01:15+1") == Time { minutes: 1515 }
+  expect Time.read("23:30-1") == Time { minutes: -30 }
+}
+
+test "a malformed time is refused" {
+  text =
+    each("", "7:30", "24:00", "12:60", "12:00:30", "12:001", "12:00+", "12:00+9999999999999999")
+  expect Time.read(text) is none
+}
+
+test "a time reads back as it's written" (value: Time) { expect Time.read("{value}") == value }
+
+test "weekdays read back as they're written" (days: Weekdays) {
+  expect Weekdays.read("{days}") == days
+}
+
+test "weekdays may leave out the dots, but have no day 0 or 8" {
+  expect "{Weekdays.read(each("137", "1 3   7", "1.3...7")) else panic("refused")}" == "1.3...7"
+  expect Weekdays.read(each("0", "8", "Mon")) is none
+}
+
+test "a day's weekday is the calendar's" (day: Day) {
+  expect weekday(day) + 1 == date(day).weekday()
+}
+
+test "a pattern has both of its ends, and only its weekdays" {
+  expect dates("2028-02-25", "2028-03-03", ".2..5..").days()
+    == [on("2028-02-25"), on("2028-02-29"), on("2028-03-03")]
+}
+
+test "a pattern without an end is one date" {
+  expect json.decode<Pattern>(`{"from":"2027-06-01"}`) == dates("2027-06-01", "2027-06-01")
+}
+
+test "a pattern with no date in it is refused" {
+  backwards = `{"from":"2027-06-02","to":"2027-06-01"}`
+  no_monday = `{"from":"2027-06-01","to":"2027-06-06","days":"1"}`
+  expect json.try_decode<Pattern>(each(backwards, no_monday)) is none
+}
