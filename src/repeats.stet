@@ -1,0 +1,175 @@
+// Folds dated values into repeating patterns, and expands them again.
+import ./calendar { Day, Pattern, Weekdays, last_day, weekday }
+
+pub data Dated<T> { day: Day, value: T }
+
+// A value that occurs once on each of the dates.
+pub data Repeating<T> { dates: Pattern, value: T }
+
+// How many times the patterns give this value on this date.
+pub spec fn occurrences<T: Key>(patterns: [Repeating<T>], day: Day, value: T) -> Int {
+  patterns.count(pattern => pattern.value == value and pattern.dates.has(day))
+}
+
+pub spec fn times_listed<T: Key>(items: [Dated<T>], day: Day, value: T) -> Int {
+  items.count(item => item.value == value and item.day == day)
+}
+
+// Lists each pattern's value on each of its dates, one pattern after another.
+pub fn expand<T: Key + Copy>(patterns: [Repeating<T>]) -> List<Dated<T>> {
+  claim every day: Day, value: T {
+    times_listed(result, day, value) == occurrences(patterns, day, value)
+  }
+
+  var items = List<Dated<T>>()
+  for done, pattern in patterns {
+    invariant every day: Day, value: T {
+      times_listed(items, day, value) == occurrences(patterns[..done], day, value)
+    }
+
+    days = pattern.dates.days()
+    for at, next in days {
+      invariant every day: Day, value: T {
+        times_listed(items, day, value)
+          == occurrences(patterns[..done], day, value)
+            + if value == pattern.value { days[..at].count_of(day) } else { 0 }
+      }
+
+      items.push(Dated { day: next, value: pattern.value })
+    }
+  }
+
+  items
+}
+
+// Returns a short list of patterns that expands to the items, which may be in any order and may
+// repeat.
+pub fn fold<T: Key + Copy>(items: [Dated<T>]) -> List<Repeating<T>> {
+  claim every day: Day, value: T {
+    occurrences(result, day, value) == times_listed(items, day, value)
+  }
+
+  var days_by_value = Map<T, List<Day>>()
+  for done, item in items {
+    invariant every day: Day, value: T {
+      times_listed(items[..done], day, value)
+        == if days_by_value.get(value) is some(days) { days.count_of(day) } else { 0 }
+    }
+
+    days_by_value.get_or_insert(item.value, []).push(item.day)
+  }
+
+  var patterns = List<Repeating<T>>()
+  for next, days in days_by_value {
+    invariant every day: Day, value: T {
+      occurrences(patterns, day, value)
+        == if _rest.has(value) { 0 } else { times_listed(items, day, value) }
+    }
+
+    patterns.append(fold_days(days).map(dates => Repeating { dates, value: next }))
+  }
+
+  patterns
+}
+
+// Whether a pattern may run on past a date that it leaves for a later pattern.
+type Layout = consecutive | overlapping
+
+// Consecutive date ranges are the easiest to read, so ranges only overlap if that saves a pattern,
+// as it does for Mondays all season and Thursdays in July.
+fn fold_days(days: [Day]) -> List<Pattern> {
+  claim every day: Day {
+    result.count(pattern => pattern.has(day)) == days.count_of(day)
+  }
+
+  consecutive = cover(days, :consecutive)
+  overlapping = cover(days, :overlapping)
+  if overlapping.size < consecutive.size { overlapping } else { consecutive }
+}
+
+// How many times each day still has to be covered.
+type Uncovered = Map<Day, Int>
+
+fn uncovered_count(uncovered: Uncovered, day: Day) -> Int { uncovered.get(day) else 0 }
+
+// Takes the longest pattern that starts on the earliest uncovered day, until none is left.
+fn cover(days: [Day], layout: Layout) -> List<Pattern> {
+  claim every day: Day {
+    result.count(pattern => pattern.has(day)) == days.count_of(day)
+  }
+
+  var uncovered = Uncovered(), patterns = List<Pattern>()
+  for done, next in days {
+    invariant every day: Day {
+      uncovered_count(uncovered, day) == days[..done].count_of(day)
+    }
+
+    uncovered.increment(next)
+  }
+
+  in_order = days.sorted()
+  for done, first in in_order {
+    invariant every day: Day {
+      patterns.count(pattern => pattern.has(day)) + uncovered_count(uncovered, day)
+        == days.count_of(day)
+    }
+
+    invariant every day: Day {
+      0 <= uncovered_count(uncovered, day) <= in_order[done..].count_of(day)
+    }
+
+    if uncovered_count(uncovered, first) == 0 { continue }
+    pattern = longest_pattern(uncovered, first, layout)
+    mark_covered(edit uncovered, pattern)
+    patterns.push(pattern)
+  }
+
+  patterns
+}
+
+fn mark_covered(edit uncovered: Uncovered, pattern: Pattern) {
+  claim every day: Day {
+    uncovered_count(uncovered, day) == uncovered_count(old uncovered, day) - Int(pattern.has(day))
+  }
+
+  days = pattern.days()
+  for done, next in days {
+    invariant every day: Day {
+      uncovered_count(uncovered, day)
+        == uncovered_count(old uncovered, day) - days[..done].count_of(day)
+    }
+
+    uncovered[next] -= 1
+  }
+}
+
+// The first week decides the weekdays, and the pattern runs until one of them is missing.
+fn longest_pattern(uncovered: Uncovered, first: Day, layout: Layout) -> Pattern {
+  require uncovered_count(uncovered, first) > 0
+
+  claim result.has(first)
+  claim every day: Day {
+    if result.has(day) { uncovered_count(uncovered, day) > 0 }
+  }
+
+  var flags = [false; 7], last = first
+  flags[weekday(first)] = true
+  for day in first + 1..last_day + 1 {
+    invariant first <= last < day and flags[weekday(first)]
+    invariant every other: Day {
+      if first <= other < day and flags[weekday(other)] { uncovered_count(uncovered, other) > 0 }
+    }
+
+    is_expected = flags[weekday(day)]
+    if uncovered_count(uncovered, day) <= 0 {
+      if is_expected { break }
+    } else if is_expected or day < first + 7 {
+      flags[weekday(day)] = true
+      last = day
+    } else if layout is :consecutive {
+      break
+    }
+  }
+
+  Pattern { first, last, weekdays: Weekdays { flags } }
+}
