@@ -1,0 +1,205 @@
+// What the airlines send: schedules and their exceptions. Every date and time here is in UTC.
+import ./calendar { Day, Pattern, Time, date, minutes_per_day }
+
+// Names are compared exactly, so a stray space would make a second flight that looks like the
+// first.
+pub type Name = Text
+  where not it.is_empty() and it == it.trim(), "can't be blank, or begin or end with a space"
+
+// A delay may cross midnight and keep its date. A larger suffix, as in 21:30+4, is most likely
+// meant as a time zone.
+pub type DepartureTime = Time
+  where -minutes_per_day <= it.minutes < 2 * minutes_per_day,
+    "must be in UTC, and at most a day from its date"
+
+pub data Departure { kind: Name, departs: DepartureTime }
+
+pub data Schedule { flight: Name, dates: Pattern, kind: Name, departs: DepartureTime }
+
+pub data Cancellation { flight: Name, dates: Pattern }
+
+// What's left out stays as it was.
+pub data Change { flight: Name, dates: Pattern, kind: Name? = none, departs: DepartureTime? = none }
+
+pub type Exception = cancel(Cancellation) | change(Change) | add(Schedule)
+
+pub type Problem = flies_twice(flight: Name, day: Day) | no_departure(flight: Name, dates: Pattern)
+
+pub Problem is Shown {
+  fn text(self) -> Text {
+    match self {
+      :flies_twice(flight, day) => "{flight} is scheduled twice on {date(day)} (UTC)"
+      :no_departure(flight, dates) =>
+        "an exception names {flight} from {date(dates.first)} to {date(dates.last)} (UTC) on days "
+          + "{dates.weekdays}, but it has no departure then"
+    }
+  }
+}
+
+// Every flight's departures. A flight has at most one for each date.
+pub type Flights { pub readonly by_name: Map<Name, Map<Day, Departure>> = Map() }
+
+pub fn Flights.departure(self, flight: Str, day: Day) -> Departure? {
+  (try @by_name.get(flight)).get(day)
+}
+
+pub spec fn names(exception: Exception, flight: Name, day: Day) -> Bool {
+  match exception {
+    :cancel(cancellation) => cancellation.flight == flight and cancellation.dates.has(day)
+    :change(change) => change.flight == flight and change.dates.has(day)
+    :add(schedule) => schedule.flight == flight and schedule.dates.has(day)
+  }
+}
+
+// Expands the schedules, and then applies the exceptions in order.
+pub fn Flights.new(schedules: [Schedule], exceptions: [Exception]) -> Flights {
+  // Where no exception names a flight and a date, the schedules alone decide.
+  claim if succeeds {
+    every flight: Name, day: Day {
+      if every exception in exceptions { not names(exception, flight, day) } {
+        result.departure(flight, day) == scheduled(schedules, flight, day)
+      }
+    }
+  }
+
+  var flights = Flights {}
+  for done, schedule in schedules {
+    invariant every flight: Name, day: Day {
+      flights.departure(flight, day) == scheduled(schedules[..done], flight, day)
+    }
+
+    flights.add(schedule)
+  }
+
+  for done, exception in exceptions {
+    invariant every flight: Name, day: Day {
+      if every earlier in exceptions[..done] { not names(earlier, flight, day) } {
+        flights.departure(flight, day) == scheduled(schedules, flight, day)
+      }
+    }
+
+    flights.apply(exception)
+  }
+
+  flights
+}
+
+pub spec fn scheduled(schedules: [Schedule], flight: Name, day: Day) -> Departure? {
+  last = schedules.last() else return none
+  if last.flight == flight and last.dates.has(day) {
+    Departure { kind: last.kind, departs: last.departs }
+  } else {
+    scheduled(schedules[..schedules.size - 1], flight, day)
+  }
+}
+
+pub fn Flights.apply(edit self, exception: Exception) {
+  claim every flight: Name, day: Day {
+    if not names(exception, flight, day) {
+      @departure(flight, day) == (old self).departure(flight, day)
+    }
+  }
+
+  claim if succeeds {
+    every flight: Name, day: Day {
+      if names(exception, flight, day) {
+        @departure(flight, day) == outcome(exception, (old self).departure(flight, day))
+      }
+    }
+  }
+
+  match exception {
+    :cancel(cancellation) => @cancel(cancellation)
+    :change(change) => @change(change)
+    :add(schedule) => @add(schedule)
+  }
+}
+
+// What an exception leaves on a date that it names.
+pub spec fn outcome(exception: Exception, before: Departure?) -> Departure? {
+  match exception {
+    :cancel(_) => none
+    :add(schedule) => Departure { kind: schedule.kind, departs: schedule.departs }
+    :change(change) => {
+      was = before else return none
+      Departure { kind: change.kind else was.kind, departs: change.departs else was.departs }
+    }
+  }
+}
+
+fn Flights.add(edit self, schedule: Schedule) {
+  claim fails == any day: Day {
+    schedule.dates.has(day) and (old self).departure(schedule.flight, day) is not none
+  }
+
+  claim every flight: Name, day: Day {
+    @departure(flight, day)
+      == if succeeds and flight == schedule.flight and schedule.dates.has(day) {
+        Departure { kind: schedule.kind, departs: schedule.departs }
+      } else {
+        (old self).departure(flight, day)
+      }
+  }
+
+  days = schedule.dates.days()
+  if days.first_where(day => @departure(schedule.flight, day) is not none) is some(day) {
+    fail Problem.flies_twice(schedule.flight, day)
+  }
+
+  edit departures = @by_name.get_or_insert(schedule.flight, Map())
+  added = Departure { kind: schedule.kind, departs: schedule.departs }
+  for done, next in days {
+    invariant every day: Day {
+      departures.get(day)
+        == if days[..done].has(day) { added } else { (old self).departure(schedule.flight, day) }
+    }
+
+    departures[next] = added
+  }
+}
+
+fn Flights.cancel(edit self, cancellation: Cancellation) {
+  @check_departs(cancellation.flight, cancellation.dates)
+  @by_name[cancellation.flight].retain((day, _) => not cancellation.dates.has(day))
+}
+
+fn Flights.change(edit self, change: Change) {
+  claim every flight: Name, day: Day {
+    @departure(flight, day)
+      == if succeeds and flight == change.flight and change.dates.has(day) {
+        outcome(:change(change), (old self).departure(flight, day))
+      } else {
+        (old self).departure(flight, day)
+      }
+  }
+
+  @check_departs(change.flight, change.dates)
+  edit departures = @by_name[change.flight]
+  spec before = departures
+  for day, edit departure in departures {
+    if change.dates.has(day) {
+      departure = Departure {
+        kind: change.kind else departure.kind,
+        departs: change.departs else departure.departs,
+      }
+    }
+  }
+
+  prove every day: Day {
+    departures.get(day)
+      == if change.dates.has(day) {
+        outcome(:change(change), before.get(day))
+      } else {
+        before.get(day)
+      }
+  }
+}
+
+// An exception that matches nothing is most likely a local date or a misspelled flight.
+fn Flights.check_departs(self, flight: Name, dates: Pattern) {
+  if @by_name.get(flight) is some(departures) and departures.any((day, _) => dates.has(day)) {
+    return
+  }
+
+  fail Problem.no_departure(flight, dates)
+}

@@ -1,0 +1,71 @@
+import ./samples { at, dates, on }
+
+// On 7, 9, 11, 14, 16 and 18 June.
+fn london() -> Schedule {
+  Schedule {
+    flight: "EK1",
+    dates: dates("2027-06-07", "2027-06-20", "135"),
+    kind: "wide",
+    departs: at("21:30"),
+  }
+}
+
+fn listing(flights: Flights, flight: Str) -> List<Text> {
+  dates("2027-06-01", "2027-06-30").days().filter_map(day => {
+    departure = try flights.departure(flight, day)
+    "{date(day).day} {departure.departs} {departure.kind}"
+  })
+}
+
+fn cancel(flight: Name, on_dates: Pattern) -> Exception {
+  :cancel(Cancellation { flight, dates: on_dates })
+}
+
+test "a cancellation removes only its flight, on its dates and weekdays" {
+  paris = Schedule { ..london(), flight: "EK2" }
+  flights = Flights([london(), paris], [cancel("EK1", dates("2027-06-08", "2027-06-16", "13"))])
+  expect listing(flights, "EK1") == ["7 21:30 wide", "11 21:30 wide", "18 21:30 wide"]
+  expect listing(flights, "EK2").size == 6
+}
+
+test "changes apply in order, keep what they leave out, and add no departure" {
+  flights = Flights(
+    [london()],
+    [
+      :change(Change {
+        flight: "EK1",
+        dates: dates("2027-06-09", "2027-06-14"),
+        departs: at("22:00"),
+      }),
+      :change(Change { flight: "EK1", dates: dates("2027-06-14", "2027-06-16"), kind: "narrow" }),
+      :change(Change {
+        flight: "EK1",
+        dates: dates("2027-06-11", "2027-06-11"),
+        departs: at("00:15+1"),
+      }),
+    ],
+  )
+
+  expect listing(flights, "EK1") == [
+    "7 21:30 wide", "9 22:00 wide", "11 00:15+1 wide", "14 22:00 narrow", "16 21:30 narrow",
+    "18 21:30 wide",
+  ]
+}
+
+test "a canceled date can be added again" {
+  back = Schedule { ..london(), dates: dates("2027-06-09", "2027-06-10"), departs: at("08:00") }
+  flights = Flights([london()], [cancel("EK1", london().dates), :add(back)])
+  expect listing(flights, "EK1") == ["9 08:00 wide", "10 08:00 wide"]
+}
+
+test "a flight can't have two departures for one date" {
+  again = Schedule { ..london(), dates: dates("2027-06-12", "2027-06-30") }
+  expect Flights([london(), again], []) fails Problem.flies_twice("EK1", on("2027-06-14"))
+  expect Flights([london()], [:add(again)]) fails Problem.flies_twice("EK1", on("2027-06-14"))
+}
+
+test "an exception that matches no departure is refused" {
+  (flight, named) = each(("EK1", dates("2027-06-08", "2027-06-08")), ("EK01", london().dates))
+  exception = each(cancel(flight, named), :change(Change { flight, dates: named, kind: "narrow" }))
+  expect Flights([london()], [exception]) fails Problem.no_departure(flight, named)
+}
