@@ -1,0 +1,78 @@
+// Finds how many belts a shift needs at once.
+import ./calendar { Day }
+import ./flights { Name }
+import ./repeats { Dated, Repeating, fold, occurrences, times_listed }
+import ./shifts { Piece, belts_given }
+
+// `belts` is the shift's peak for the whole season. `by_date` has its peak for each date on which
+// it needs a belt.
+pub data ShiftPeak { shift: Name, belts: Int, by_date: List<Repeating<Int>> }
+
+// Whether the shift of this date never has more than this many belts, and at some minute has them
+// all.
+pub spec fn is_peak(pieces: [Dated<Piece>], shift: Name, day: Day, belts: Int) -> Bool {
+  (every minute: Int { belts_given(pieces, shift, day, minute) <= belts })
+    and any minute: Int { belts_given(pieces, shift, day, minute) == belts }
+}
+
+pub fn peak_of(pieces: [Dated<Piece>], shift: Name) -> ShiftPeak {
+  claim result.shift == shift
+  claim every day: Day, minute: Int { belts_given(pieces, shift, day, minute) <= result.belts }
+  claim result.belts == 0 or any day: Day { is_peak(pieces, shift, day, result.belts) }
+  claim every day: Day, belts: Int {
+    if occurrences(result.by_date, day, belts) > 0 { is_peak(pieces, shift, day, belts) }
+  }
+
+  daily = daily_peaks(pieces, shift)
+  ShiftPeak { shift, belts: daily.map(peak => peak.value).max() else 0, by_date: fold(daily) }
+}
+
+fn daily_peaks(pieces: [Dated<Piece>], shift: Name) -> List<Dated<Int>> {
+  claim every peak in result { is_peak(pieces, shift, peak.day, peak.value) }
+  claim every piece in pieces {
+    if piece.value.shift == shift { result.any(peak => peak.day == piece.day) }
+  }
+
+  var by_day = Map<Day, List<Piece>>()
+  for done, piece in pieces {
+    invariant every day: Day, minute: Int {
+      belts_given(pieces[..done], shift, day, minute)
+        == if by_day.get(day) is some(group) { open_at(group, minute - day * 24 * 60) } else { 0 }
+    }
+
+    invariant every earlier in pieces[..done] {
+      if earlier.value.shift == shift { by_day.has(earlier.day) }
+    }
+
+    if piece.value.shift == shift { by_day.get_or_insert(piece.day, []).push(piece.value) }
+  }
+
+  peaks = by_day.map((day, group) => Dated { day, value: most_at_once(group) })
+  prove every piece in pieces {
+    if piece.value.shift == shift { by_day.has(piece.day) }
+  }
+
+  prove every day, _ in by_day { peaks.any(peak => peak.day == day) }
+  peaks
+}
+
+spec fn open_at(pieces: [Piece], minute: Int) -> Int {
+  pieces.count(piece => piece.opens.minutes <= minute < piece.closes.minutes)
+}
+
+// Counts the open belts for each minute of one shift.
+fn most_at_once(pieces: [Piece]) -> Int {
+  claim every minute: Int { open_at(pieces, minute) <= result }
+  claim any minute in 0..=2880 { open_at(pieces, minute) == result }
+
+  end = pieces.map(piece => piece.closes.minutes).max() else return 0
+  var open = List.filled(end, 0)
+  for done, piece in pieces {
+    invariant open.size == end
+      and every minute in 0..end { open[minute] == open_at(pieces[..done], minute) }
+
+    for edit belts in open[piece.opens.minutes..piece.closes.minutes] { belts += 1 }
+  }
+
+  open.max() else panic("a piece lasts at least a minute")
+}

@@ -1,0 +1,35 @@
+import ./samples { at, dates, on }
+
+fn piece(date: Str, shift: Name, opens: Str, closes: Str) -> Dated<Piece> {
+  Dated {
+    day: on(date),
+    value: Piece { shift, flight: "EK1", opens: at(opens), closes: at(closes) },
+  }
+}
+
+test "a belt is free again in the minute that it closes" {
+  first = piece("2027-06-07", "night", "23:00", "01:00+1")
+  expect peak_of([first, piece("2027-06-07", "night", "01:00+1", "02:00+1")], "night").belts == 1
+  expect peak_of([first, piece("2027-06-07", "night", "00:59+1", "02:00+1")], "night").belts == 2
+}
+
+test "each shift and each date is counted alone" {
+  pieces = [
+    piece("2027-06-07", "early", "07:00", "09:00"),
+    piece("2027-06-08", "early", "07:00", "09:00"),
+    piece("2027-06-09", "early", "07:00", "09:00"),
+    piece("2027-06-09", "early", "08:00", "08:30"),
+    piece("2027-06-09", "late", "15:00", "16:00"),
+  ]
+
+  peak = peak_of(pieces, "early")
+  expect peak.belts == 2
+  expect peak.by_date == [
+    Repeating { dates: dates("2027-06-07", "2027-06-08", "12"), value: 1 },
+    Repeating { dates: dates("2027-06-09", "2027-06-09", "3"), value: 2 },
+  ]
+}
+
+test "a shift with no flights needs no belts" {
+  expect peak_of([], "night") == ShiftPeak { shift: "night", belts: 0, by_date: [] }
+}
