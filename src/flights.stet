@@ -1,4 +1,5 @@
 // What the airlines send: schedules and their exceptions. Every date and time here is in UTC.
+import json { Json }
 import ./calendar { Day, Pattern, Time, date, minutes_per_day }
 
 // Names are compared exactly, so a stray space would make a second flight that looks like the
@@ -22,6 +23,8 @@ pub data Cancellation { flight: Name, dates: Pattern }
 pub data Change { flight: Name, dates: Pattern, kind: Name? = none, departs: DepartureTime? = none }
 
 pub type Exception = cancel(Cancellation) | change(Change) | add(Schedule)
+
+pub Exception is Json { tag = :member("action") }
 
 pub type Problem = flies_twice(flight: Name, day: Day) | no_departure(flight: Name, dates: Pattern)
 

@@ -1,4 +1,5 @@
 // The library's entry: `plan` turns a season's schedules into a timetable for the belts.
+import json { Json }
 import ./belts { Kind, Opening, Period }
 import ./calendar { Day, Pattern }
 import ./flights { Exception, Flights, Schedule }
@@ -7,7 +8,7 @@ import ./repeats { Repeating, fold, occurrences, times_listed }
 import ./shifts { Piece, Roster, Shift, belts_needed, is_on_duty }
 
 // The schedules and exceptions are the airlines', in UTC. The rest is the planner's, in local time.
-pub data Season {
+pub data Season is Json {
   schedules: List<Schedule>,
   exceptions: List<Exception> = [],
   kinds: List<Kind>,
@@ -16,7 +17,7 @@ pub data Season {
 }
 
 // All in local time. `repeats.expand` lists any of these patterns date by date.
-pub data Timetable {
+pub data Timetable is Json {
   periods: List<Repeating<Opening>>,  // Whole periods, by flight and then by date.
   pieces: List<Repeating<Piece>>,     // Cut at shifts, by start of shift, flight and date.
   peaks: List<ShiftPeak>,             // One for each shift, in the season's order.
