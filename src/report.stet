@@ -1,0 +1,79 @@
+// Lays a timetable out as plain-text tables.
+import unicode
+import ./belts { Opening }
+import ./calendar { date }
+import ./repeats { Repeating, expand }
+import ./shifts { Piece }
+import ./timetable { Timetable }
+
+// Whether a table has a row for each pattern or for each date.
+pub type Rows = patterns | dates
+
+pub fn tables(timetable: Timetable, rows: Rows) -> Text {
+  var daily_peaks = List<Repeating<(Text, Int)>>()
+  for peak in timetable.peaks {
+    for it in peak.by_date {
+      daily_peaks.push(Repeating { dates: it.dates, value: (peak.shift, it.value) })
+    }
+  }
+
+  [
+    section(
+      "Belt periods, in local time",
+      dated_table(timetable.periods, rows, ["Flight", "Opens", "Closes"], opening_cells),
+    ),
+    section(
+      "Belt periods by shift, dated by the start of the shift",
+      dated_table(timetable.pieces, rows, ["Shift", "Flight", "Opens", "Closes"], piece_cells),
+    ),
+    section(
+      "Peak belts by date",
+      dated_table(daily_peaks, rows, ["Shift", "Belts"], ((shift, belts)) => [shift, "{belts}"]),
+    ),
+    section(
+      "Peak belts for the season",
+      [["Shift", "Belts"]] + timetable.peaks.map(peak => [peak.shift, "{peak.belts}"]),
+    ),
+  ].join("\n")
+}
+
+fn section(title: Str, table_rows: [List<Text>]) -> Text {
+  "{title}\n{unicode.format_table(table_rows, [])}"
+}
+
+fn opening_cells(opening: Opening) -> List<Text> {
+  [opening.flight, "{opening.opens}", "{opening.closes}"]
+}
+
+fn piece_cells(piece: Piece) -> List<Text> {
+  [piece.shift, piece.flight, "{piece.opens}", "{piece.closes}"]
+}
+
+// Returns a row of headings and the rows under it, each with its dates first.
+fn dated_table<T: Key + Copy>(
+  patterns: [Repeating<T>],
+  rows: Rows,
+  take headings: List<Text>,
+  cells: fn(T) -> List<Text>,
+) -> List<List<Text>> {
+  var lines = List<List<Text>>()
+  match rows {
+    :patterns => {
+      lines.push(["From", "To", "Days"] + headings)
+      for it in patterns {
+        lines.push(
+          ["{date(it.dates.first)}", "{date(it.dates.last)}", "{it.dates.weekdays}"]
+            + cells(it.value)
+        )
+      }
+    }
+    :dates => {
+      lines.push(["Date"] + headings)
+      for it in expand(patterns).sorted_by(it => it.day) {
+        lines.push(["{date(it.day)}"] + cells(it.value))
+      }
+    }
+  }
+
+  lines
+}
