@@ -1,4 +1,6 @@
 // The library's entry: `plan` turns a season's schedules into a timetable for the belts.
+must only panic explicitly
+
 import json { Json }
 import ./belts { Kind, Opening, Period }
 import ./calendar { Day, Pattern }
@@ -60,9 +62,10 @@ fn summarize(periods: [Period], roster: Roster) -> Timetable {
   Timetable {
     periods: fold(periods.map(period => period.dated()))
       .sorted_by(it => (it.value.flight[..], it.dates.first, it.value.opens.minutes)),
-    pieces: fold(pieces).sorted_by(
-      it => (starts[it.value.shift], it.value.flight[..], it.dates.first, it.value.opens.minutes)
-    ),
+    pieces: fold(pieces).sorted_by(it => {
+      shift_start = starts.get(it.value.shift) else panic("a piece's shift is on the roster")
+      (shift_start, it.value.flight[..], it.dates.first, it.value.opens.minutes)
+    }),
     peaks: roster.shifts.map(shift => peak_of(pieces, shift.name)),
   }
 }
