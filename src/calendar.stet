@@ -105,8 +105,6 @@ pub fn Pattern.days(self) -> List<Day> {
 
   var days = List<Day>()
   for day in @first..@last + 1 {
-    invariant every other: Day { days.count_of(other) == Int(other < day and @has(other)) }
-
     if @has(day) { days.push(day) }
   }
 

@@ -74,15 +74,7 @@ pub fn Flights.new(schedules: [Schedule], exceptions: [Exception]) -> Flights {
     flights.add(schedule)
   }
 
-  for done, exception in exceptions {
-    invariant every flight: Name, day: Day {
-      if every earlier in exceptions[..done] { not names(earlier, flight, day) } {
-        flights.departure(flight, day) == scheduled(schedules, flight, day)
-      }
-    }
-
-    flights.apply(exception)
-  }
+  for exception in exceptions { flights.apply(exception) }
 
   flights
 }

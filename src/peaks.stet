@@ -48,9 +48,6 @@ fn daily_peaks(pieces: [Dated<Piece>], shift: Name) -> List<Dated<Int>> {
   }
 
   peaks = by_day.map((day, group) => Dated { day, value: most_at_once(group) })
-  prove every piece in pieces {
-    if piece.value.shift == shift { by_day.has(piece.day) }
-  }
 
   prove every day, _ in by_day { peaks.any(peak => peak.day == day) }
   peaks

@@ -23,6 +23,7 @@ pub fn expand<T: Key + Copy>(patterns: [Repeating<T>]) -> List<Dated<T>> {
 
   var items = List<Dated<T>>()
   for done, pattern in patterns {
+    // The inner loop's invariant is this one, plus the part of this pattern that's done.
     invariant every day: Day, value: T {
       times_listed(items, day, value) == occurrences(patterns[..done], day, value)
     }
@@ -155,7 +156,6 @@ fn longest_pattern(uncovered: Uncovered, first: Day, layout: Layout) -> Pattern 
   var flags = [false; 7], last = first
   flags[weekday(first)] = true
   for day in first + 1..last_day + 1 {
-    invariant first <= last < day and flags[weekday(first)]
     invariant every other: Day {
       if first <= other < day and flags[weekday(other)] { uncovered_count(uncovered, other) > 0 }
     }

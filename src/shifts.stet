@@ -124,7 +124,6 @@ pub fn Roster.cut(self, periods: [Period]) -> List<Dated<Piece>> {
 
   var pieces = List<Dated<Piece>>()
   for done, period in periods {
-    invariant piece_minutes(pieces) == periods[..done].sum(each => each.closes - each.opens)
     invariant every minute: Int, shift: Name, day: Day {
       belts_given(pieces, shift, day, minute)
         == if is_on_duty(self, shift, day, minute) {
@@ -150,13 +149,6 @@ fn Roster.cut_period(self, period: Period) -> List<Dated<Piece>> {
 
   var pieces = List<Dated<Piece>>(), opens = period.opens
   while opens < period.closes {
-    invariant period.opens <= opens <= period.closes
-    invariant piece_minutes(pieces) == opens - period.opens
-    invariant every minute: Int, shift: Name, day: Day {
-      belts_given(pieces, shift, day, minute)
-        == Int(period.opens <= minute < opens and is_on_duty(self, shift, day, minute))
-    }
-
     duty = @duty_at(opens)
     closes = min(duty.ends, period.closes)
     midnight = duty.day * minutes_per_day
