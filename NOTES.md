@@ -22,3 +22,21 @@ SPEC.md is silent on these, so each has an answer that the owner may want to cha
 4. Cutting at shifts neither loses nor adds a belt minute, and gives each minute to the shift that's
    on duty.
 5. No shift ever needs more belts than its peak, and at some minute it needs that many.
+
+## Other rules
+
+- Local time is UTC+4 all year.
+- A flight has at most one departure for each UTC date. A second is refused, since an exception
+  couldn't say which it means, so give it another name, such as EK201Z.
+- Names are compared exactly, so EK1 isn't EK001. One that begins or ends with a space is refused.
+- A season with any mistake is refused whole, with the first mistake found. That includes an unknown
+  JSON field, a set of dates with no date in it, a departure whose kind has no belt times, two kinds
+  with one name, and two shifts with one name or one start.
+- A belt is open for at least a minute, and a peak date never makes it open later.
+- A `change` never adds a departure. It and `cancel` pass over named dates that have none, as long
+  as one has.
+- Midnight doesn't cut a period. Only a change of shift does.
+- A pattern's range begins and ends on dates that it includes. Two patterns for the same period have
+  overlapping ranges only if that saves a pattern, or if the period occurs twice on one date.
+- The peaks by date leave out a date on which the shift needs no belt.
+- Belts and departures have to fall from 0000-01-02 to 9999-12-31, in local time.
