@@ -1,6 +1,5 @@
 // Compares whole seasons with a slow model that follows SPEC.md a date and a minute at a time. The
 // model uses the standard library's calendar, and none of the planner's functions.
-import arrays
 import time
 import ./belts { Kind }
 import ./calendar { Pattern, Time, Weekdays }
@@ -18,7 +17,7 @@ type DayShift = Int where -1 <= it <= 1
 type Lead = Int where 1 <= it <= 1600
 type Action = add | cancel | retime | swap_aircraft
 
-data Span { one: DayIndex, other: DayIndex, skipped: [Bool; 7] }
+data Span { one: DayIndex, other: DayIndex, flags: [Bool; 7] }
 
 data Message {
   flight: Flight,
@@ -41,7 +40,7 @@ fn Span.pattern(self) -> Pattern {
   Pattern {
     first: date_at(min(@one, @other)).day_number(),
     last: date_at(max(@one, @other)).day_number(),
-    weekdays: Weekdays { flags: arrays.map(@skipped, is_skipped => not is_skipped) },
+    weekdays: Weekdays { flags: @flags },
   }
 }
 
