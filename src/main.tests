@@ -51,6 +51,12 @@ test "a season with a mistake prints no timetable, and exits with 1" with scenar
       == refusal("FZ015 is scheduled twice on 2027-03-28 (UTC)")
     expect run_command("", input: summer.replace(`"kind": "wide"`, `"kind": "A380"`))
       == refusal("EK201 is of the kind A380, which has no belt times")
+    expect run_command("", input: summer.replace(`"name": "narrow"`, `"name": "wide"`))
+      == refusal("the kind wide is listed twice")
+    expect run_command("", input: summer.replace("240", "5000000000"))
+      == refusal("the belt for EK201 on 2027-06-30 (UTC) is outside 0000-01-02 to 9999-12-31")
+    expect run_command("", input: `{"schedules": [], "kinds": [], "shifts": []}`)
+      == refusal("there has to be at least one shift")
     expect run_command("", input: summer.replace("18:00", "06:00"))
       == refusal("the shifts day and night have the same name or the same start")
     expect run_command("", input: summer.replace("2027-07-31", "2027-06-30"))
