@@ -1,48 +1,11 @@
-// Compares whole seasons with a slow model that follows SPEC.md a date and a minute at a time. The
-// model uses the standard library's calendar, and none of the planner's functions.
+// A slow model that follows SPEC.md a date and a minute at a time. It uses the standard library's
+// calendar, and none of the planner's functions.
 import time
-import ./belts { Kind }
-import ./calendar { Pattern, Time, Weekdays }
-import ./flights { Cancellation, Change, Exception, Schedule }
+import ./calendar { Pattern }
+import ./flights { Exception }
 import ./repeats { Repeating }
 import ./shifts { Shift }
 import ./timetable { Season, plan }
-
-// There are few flights, dates and times, so that they often meet.
-type Flight = a | b | c
-type Aircraft = narrow | wide
-type DayIndex = Int where 0 <= it <= 15
-type HalfHour = Int where 0 <= it < 48
-type DayShift = Int where -1 <= it <= 1
-type Lead = Int where 1 <= it <= 1600
-type Action = add | cancel | retime | swap_aircraft
-
-data Span { one: DayIndex, other: DayIndex, flags: [Bool; 7] }
-
-data Message {
-  flight: Flight,
-  span: Span,
-  aircraft: Aircraft,
-  half_hour: HalfHour,
-  day_shift: DayShift,
-}
-
-data Leads { closes: Lead, usual: Lead, peak: Lead }
-
-type Few<T> = List<T> where it.size <= 6
-
-// The dates run over a leap day.
-fn date_at(index: Int) -> time.Date {
-  time.Date.of(2028, 2, 21)?.plus_days(index) else panic("that's a date")
-}
-
-fn Span.pattern(self) -> Pattern {
-  Pattern {
-    first: date_at(min(@one, @other)).day_number(),
-    last: date_at(max(@one, @other)).day_number(),
-    weekdays: Weekdays { flags: @flags },
-  }
-}
 
 fn dates_of(pattern: Pattern) -> List<time.Date> {
   time.Date.from_day_number(pattern.first)
@@ -50,54 +13,32 @@ fn dates_of(pattern: Pattern) -> List<time.Date> {
     .filter(date => pattern.weekdays.flags[date.weekday() - 1])
 }
 
-fn Message.departs(self) -> Time { Time { minutes: @half_hour * 30 + @day_shift * 1440 } }
-
-fn Message.schedule(self) -> Schedule {
-  Schedule {
-    flight: @flight.name,
-    dates: @span.pattern(),
-    kind: @aircraft.name,
-    departs: @departs(),
-  }
-}
-
-fn Message.exception(self, action: Action) -> Exception {
-  match action {
-    :add => :add(@schedule())
-    :cancel => :cancel(Cancellation { flight: @flight.name, dates: @span.pattern() })
-    :retime => :change(Change { flight: @flight.name, dates: @span.pattern(), departs: @departs() })
-    :swap_aircraft =>
-      :change(Change { flight: @flight.name, dates: @span.pattern(), kind: @aircraft.name })
-  }
-}
-
-data Flown { flight: Flight, date: time.Date, aircraft: Aircraft, minutes: Int }
+data Flown { flight: Text, date: time.Date, kind: Text, minutes: Int }
 
 // Returns false, and changes nothing, if the message should be refused.
-fn receive(edit flown: List<Flown>, action: Action, message: Message) -> Bool {
-  dates = dates_of(message.span.pattern())
-  is_flown = flown.any(it => it.flight == message.flight and dates.has(it.date))
-  if is_flown == (action is :add) { return false }
+fn receive(edit flown: List<Flown>, message: Exception) -> Bool {
+  (flight, pattern) = match message {
+    :add(schedule) => (schedule.flight, schedule.dates)
+    :cancel(cancellation) => (cancellation.flight, cancellation.dates)
+    :change(change) => (change.flight, change.dates)
+  }
 
-  minutes = message.departs().minutes
-  var next = List<Flown>()
-  for it in flown {
-    if it.flight != message.flight or not dates.has(it.date) {
-      next.push(it)
-    } else if action is :retime {
-      next.push(Flown { ..it, minutes })
-    } else if action is :swap_aircraft {
-      next.push(Flown { ..it, aircraft: message.aircraft })
+  dates = Set.of(dates_of(pattern))
+  is_flown = flown.any(it => it.flight == flight and dates.has(it.date))
+  if is_flown == (message is :add(_)) { return false }
+
+  match message {
+    :add(schedule) => for date in dates {
+      flown.push(Flown { flight, date, kind: schedule.kind, minutes: schedule.departs.minutes })
+    }
+    :cancel(_) => flown.retain(it => it.flight != flight or not dates.has(it.date))
+    :change(change) => for edit it in flown {
+      if it.flight != flight or not dates.has(it.date) { continue }
+      if change.kind is some(kind) { it.kind = kind }
+      if change.departs is some(departs) { it.minutes = departs.minutes }
     }
   }
 
-  if action is :add {
-    for date in dates {
-      next.push(Flown { flight: message.flight, date, aircraft: message.aircraft, minutes })
-    }
-  }
-
-  flown = next
   true
 }
 
@@ -105,12 +46,12 @@ fn receive(edit flown: List<Flown>, action: Action, message: Message) -> Bool {
 data Belt { flight: Text, opens: Moment, closes: Moment }
 
 fn model_belt(season: Season, flown: Flown) -> Belt {
-  kind = season.kinds[Int(flown.aircraft)]
+  kind = season.kinds.first_where(it => it.name == flown.kind) else panic("the kind is listed")
   departs = flown.date.start_of_day() + 1m * flown.minutes + 4h
   is_peak = season.peak_dates.any(pattern => dates_of(pattern).has(time.date(departs)))
   lead = if is_peak { kind.peak_opens_before else kind.opens_before } else { kind.opens_before }
   Belt {
-    flight: flown.flight.name,
+    flight: flown.flight,
     opens: departs - 1m * lead,
     closes: departs - 1m * kind.closes_before,
   }
@@ -124,24 +65,32 @@ fn lines<T>(patterns: [Repeating<T>], describe: fn(T) -> Text) -> List<Text> {
   patterns.flat_map(it => dates_of(it.dates).map(date => "{date} {describe(it.value)}")).sorted()
 }
 
-fn expect_model(season: Season, flown: [Flown]) {
+fn shift_length(season: Season, shift: Shift) -> Duration {
+  var minutes = 1
+  while not season.shifts.any(it => it.starts.minutes == (shift.starts.minutes + minutes) % 1440) {
+    minutes += 1
+  }
+
+  1m * minutes
+}
+
+fn expect_timetable(season: Season, flown: [Flown]) {
   timetable = plan(season)
   open = flown.map(it => model_belt(season, it))
   expect lines(timetable.periods, it => "{it.flight} {it.opens.minutes} {it.closes.minutes}")
     == open.map(it => line(time.date(it.opens), it.flight, it.opens, it.closes)).sorted()
 
+  // A shift lasts at most a day, so it starts no earlier than the day before a belt that it serves.
+  shift_dates =
+    Set.of(open.flat_map(it => time.date(it.opens - 24h).through(time.date(it.closes)).list()))
+
   var pieces = List<Text>()
   for index, shift in season.shifts {
+    length = shift_length(season, shift)
     var peaks = List<Text>(), season_peak = 0
-    for date in date_at(-6).through(date_at(18)) {
+    for date in shift_dates {
       starts = date.start_of_day() + 1m * shift.starts.minutes
-      var ends = starts + 30m
-      while not season.shifts.any(
-        it => time.time_of_day(ends).ms_since_midnight() == it.starts.minutes * 60_000
-      ) {
-        ends += 30m
-      }
-
+      ends = starts + length
       var peak = 0
       for belt in open {
         opens = max(belt.opens, starts)
@@ -156,7 +105,7 @@ fn expect_model(season: Season, flown: [Flown]) {
     }
 
     expect timetable.peaks[index].belts == season_peak
-    expect lines(timetable.peaks[index].by_date, belts => "{belts}") == peaks
+    expect lines(timetable.peaks[index].by_date, belts => "{belts}") == peaks.sorted()
   }
 
   expect lines(
@@ -165,45 +114,22 @@ fn expect_model(season: Season, flown: [Flown]) {
   ) == pieces.sorted()
 }
 
-test "a season's timetable matches the model's" (
-  schedules: Few<Message>,
-  exceptions: Few<(Action, Message)>,
-  leads: [Leads; 2],
-  peak_spans: Few<Span>,
-  first_shift: HalfHour,
-  other_shifts: Few<HalfHour>,
-) {
-  var season = Season {
-    schedules: [],
-    kinds: Aircraft.all.map(aircraft => {
-      lead = leads[Int(aircraft)]
-      Kind {
-        name: aircraft.name,
-        closes_before: lead.closes - 1,
-        opens_before: lead.closes - 1 + lead.usual,
-        peak_opens_before: lead.closes - 2 + lead.usual + lead.peak,
-      }
-    }),
-    peak_dates: peak_spans.map(span => span.pattern()),
-    shifts: Set.of([first_shift] + other_shifts)
-      .keys()
-      .map(half_hour => Shift { name: "s{half_hour}", starts: Time { minutes: half_hour * 30 } }),
-  }
-
-  // A message that's refused is then left out, so that every run ends with a timetable to compare.
-  var flown = List<Flown>()
-  for message in schedules {
-    season.schedules.push(message.schedule())
-    if not receive(edit flown, :add, message) {
+// Sends the draft's schedules and exceptions one at a time. One that's refused is then left out, so
+// that every draft ends with a timetable to compare.
+pub fn expect_model(draft: Season) {
+  var season = Season { ..draft, schedules: [], exceptions: [] }, flown = List<Flown>()
+  for schedule in draft.schedules {
+    season.schedules.push(schedule)
+    if not receive(edit flown, :add(schedule)) {
       expect plan(season) fails flights.Problem.flies_twice(_, _)
       season.schedules.pop()
     }
   }
 
-  for (action, message) in exceptions {
-    season.exceptions.push(message.exception(action))
-    if not receive(edit flown, action, message) {
-      if action is :add {
+  for exception in draft.exceptions {
+    season.exceptions.push(exception)
+    if not receive(edit flown, exception) {
+      if exception is :add(_) {
         expect plan(season) fails flights.Problem.flies_twice(_, _)
       } else {
         expect plan(season) fails flights.Problem.no_departure(_, _)
@@ -213,5 +139,5 @@ test "a season's timetable matches the model's" (
     }
   }
 
-  expect_model(season, flown)
+  expect_timetable(season, flown)
 }
