@@ -1,9 +1,11 @@
 // Generates whole seasons, and compares each one's timetable with the model's.
+import random { Rng }
 import time
 import ./belts { Kind }
-import ./calendar { Pattern, Time, Weekdays }
+import ./calendar { Day, Pattern, Time, Weekdays }
 import ./flights { Cancellation, Change, Exception, Schedule }
 import ./model { expect_model }
+import ./samples { on }
 import ./shifts { Shift }
 import ./timetable { Season }
 
@@ -64,7 +66,7 @@ fn Message.exception(self, action: Action) -> Exception {
   }
 }
 
-test "a season's timetable matches the model's" (
+test "a short, crowded season matches the model's" (
   schedules: Few<Message>,
   exceptions: Few<(Action, Message)>,
   leads: [Leads; 2],
@@ -91,4 +93,89 @@ test "a season's timetable matches the model's" (
   }
 
   expect_model(season)
+}
+
+const season_days = 31 * 7
+
+// Draws the parts of a full-length season that begins on `first`.
+type Drafter { rng: Rng, first: Day }
+
+fn Drafter.one_of<T: Copy>(edit self, items: [T]) -> T { items[@rng.below(items.size)] }
+
+// Half of these are within a minute of the hour, so that belts, shifts and midnights often meet or
+// just miss.
+fn Drafter.minutes(edit self, hours: Int) -> Int {
+  if @rng.chance(0.5) { return @rng.below(hours * 60) }
+  @rng.below(hours) * 60 + @one_of([0, 1, 59])
+}
+
+fn Drafter.departs(edit self) -> Time {
+  // Local midnight is at 20:00 UTC.
+  around_midnight = [19 * 60 + 59, 20 * 60, 23 * 60 + 59, 0]
+  minute = if @rng.chance(0.3) { @one_of(around_midnight) } else { @minutes(24) }
+  Time { minutes: minute + @one_of([-1440, 0, 0, 0, 1440]) }
+}
+
+fn Drafter.dates(edit self, lengths: [Int]) -> Pattern {
+  length = @one_of(lengths)
+  first = @first + @rng.below(season_days - length + 1)
+  var flags = [true; 7]
+  if @rng.chance(0.6) {
+    for edit flag in flags { flag = @rng.chance(0.5) }
+  }
+
+  Pattern { first, last: first + length - 1, weekdays: Weekdays { flags } }
+}
+
+const flight_names: List<Text> = ["EK1", "EK001", "ek1", "EY12", "FZ15", "G9401"]
+const kind_names: List<Text> = ["wide", "narrow", "regional"]
+
+fn Drafter.schedule(edit self, lengths: [Int]) -> Schedule {
+  Schedule {
+    flight: @one_of(flight_names),
+    dates: @dates(lengths),
+    kind: @one_of(kind_names),
+    departs: @departs(),
+  }
+}
+
+fn Drafter.exception(edit self) -> Exception {
+  Schedule { flight, dates, kind, departs } = @schedule([1, 1, 8, 30, 100])
+  match @rng.below(5) {
+    0 => :add(Schedule { flight, dates, kind, departs })
+    1 => :cancel(Cancellation { flight, dates })
+    2 => :change(Change { flight, dates, kind })
+    3 => :change(Change { flight, dates, departs })
+    else => :change(Change { flight, dates, kind, departs })
+  }
+}
+
+fn Drafter.kind(edit self, name: Text) -> Kind {
+  closes_before = @minutes(1)
+  opens_before = closes_before + max(@minutes(6), 1)
+  Kind {
+    name,
+    opens_before,
+    peak_opens_before: if @rng.chance(0.7) { opens_before + @minutes(3) } else { none },
+    closes_before,
+  }
+}
+
+fn full_season(first: Day, seed: Int) -> Season {
+  var drafter = Drafter { rng: random.new(seed), first }
+  shift_count = drafter.one_of([1, 2, 3, 4, 8])
+  starts = Set.of(List.filled_by(shift_count, _ => drafter.minutes(24)))
+  Season {
+    schedules: List.filled_by(8, _ => drafter.schedule([season_days, season_days, 90, 30])),
+    exceptions: List.filled_by(20, _ => drafter.exception()),
+    kinds: kind_names.map(name => drafter.kind(name)),
+    peak_dates: List.filled_by(3, _ => drafter.dates([1, 10, 60])),
+    shifts: starts.map(minutes => Shift { name: "s{minutes}", starts: Time { minutes } }),
+  }
+}
+
+test "a 31-week season, with times to the minute, matches the model's" (seed: Int) {
+  // The second runs over a new year and a leap day, and the third over day 0.
+  first = ["2027-03-28", "2027-10-31", "1969-10-26"][seed.floor_mod(3)]
+  expect_model(full_season(on(first), seed))
 }
