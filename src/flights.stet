@@ -56,11 +56,30 @@ pub spec fn names(exception: Exception, flight: Name, day: Day) -> Bool {
 
 // Expands the schedules, and then applies the exceptions in order.
 pub fn Flights.new(schedules: [Schedule], exceptions: [Exception]) -> Flights {
+  claim succeeds == is_consistent(schedules, exceptions)
+  claim if succeeds {
+    every flight: Name, day: Day {
+      result.departure(flight, day) == amended(schedules, exceptions, flight, day)
+    }
+  }
+
   // Where no exception names a flight and a date, the schedules alone decide.
   claim if succeeds {
     every flight: Name, day: Day {
       if every exception in exceptions { not names(exception, flight, day) } {
         result.departure(flight, day) == scheduled(schedules, flight, day)
+      }
+    }
+  }
+
+  // A canceled departure stays canceled, unless a later exception adds it again.
+  claim if succeeds {
+    every flight: Name, day: Day {
+      every i, exception in exceptions {
+        if exception is :cancel(_) and names(exception, flight, day) {
+          result.departure(flight, day) is none
+            or any later in exceptions[i + 1..] { later is :add(_) and names(later, flight, day) }
+        }
       }
     }
   }
@@ -71,10 +90,20 @@ pub fn Flights.new(schedules: [Schedule], exceptions: [Exception]) -> Flights {
       flights.departure(flight, day) == scheduled(schedules[..done], flight, day)
     }
 
+    invariant every i in 0..done { is_accepted(schedules[..i], [], :add(schedules[i])) }
+
     flights.add(schedule)
   }
 
-  for exception in exceptions { flights.apply(exception) }
+  for done, exception in exceptions {
+    invariant every flight: Name, day: Day {
+      flights.departure(flight, day) == amended(schedules, exceptions[..done], flight, day)
+    }
+
+    invariant every i in 0..done { is_accepted(schedules, exceptions[..i], exceptions[i]) }
+
+    flights.apply(exception)
+  }
 
   flights
 }
@@ -88,7 +117,40 @@ pub spec fn scheduled(schedules: [Schedule], flight: Name, day: Day) -> Departur
   }
 }
 
+// The departure that's left once each exception has applied to what the earlier ones left.
+pub spec fn amended(
+  schedules: [Schedule],
+  exceptions: [Exception],
+  flight: Name,
+  day: Day,
+) -> Departure? {
+  last = exceptions.last() else return scheduled(schedules, flight, day)
+  before = amended(schedules, exceptions[..exceptions.size - 1], flight, day)
+  if names(last, flight, day) { outcome(last, before) } else { before }
+}
+
+// Whether each schedule and each exception is accepted after those before it.
+pub spec fn is_consistent(schedules: [Schedule], exceptions: [Exception]) -> Bool {
+  (every i, schedule in schedules { is_accepted(schedules[..i], [], :add(schedule)) })
+    and every i, exception in exceptions { is_accepted(schedules, exceptions[..i], exception) }
+}
+
+// An addition may name no departure that's already there, and any other exception has to name one.
+pub spec fn is_accepted(schedules: [Schedule], earlier: [Exception], next: Exception) -> Bool {
+  names_a_departure = any flight: Name, day: Day {
+    names(next, flight, day) and amended(schedules, earlier, flight, day) is not none
+  }
+
+  if next is :add(_) { not names_a_departure } else { names_a_departure }
+}
+
 pub fn Flights.apply(edit self, exception: Exception) {
+  spec names_a_departure = any flight: Name, day: Day {
+    names(exception, flight, day) and (old self).departure(flight, day) is not none
+  }
+
+  claim succeeds == if exception is :add(_) { not names_a_departure } else { names_a_departure }
+
   claim every flight: Name, day: Day {
     if not names(exception, flight, day) {
       @departure(flight, day) == (old self).departure(flight, day)
