@@ -1,6 +1,6 @@
 // Converts departures in UTC into the local periods in which they need a belt.
 import ./calendar {
-  Day, Pattern, Time, calendar_minutes, date, first_day, last_day, minutes_per_day,
+  Day, Pattern, Time, all_days, calendar_minutes, date, first_day, last_day, minutes_per_day,
 }
 import ./flights { Departure, Flights, Name }
 import ./repeats { Dated }
@@ -62,6 +62,29 @@ pub fn Period.dated(self) -> Dated<Opening> {
   }
 }
 
+// The local time of a departure on a UTC date.
+pub spec fn local_minute(day: Day, departure: Departure) -> Int {
+  (day * 24 + 4) * 60 + departure.departs.minutes
+}
+
+spec fn is_on_peak_date(local: Int, peak_dates: [Pattern]) -> Bool {
+  any travel_day: Day {
+    travel_day * 24 * 60 <= local < (travel_day + 1) * 24 * 60
+      and peak_dates.any(dates => dates.has(travel_day))
+  }
+}
+
+// When the belt opens for a departure at this local time.
+spec fn opening_minute(local: Int, kind: Kind, peak_dates: [Pattern]) -> Int {
+  longer = kind.peak_opens_before else kind.opens_before
+  local - if is_on_peak_date(local, peak_dates) { longer } else { kind.opens_before }
+}
+
+spec fn fits_calendar(local: Int, kind: Kind, peak_dates: [Pattern]) -> Bool {
+  (first_day + 1) * 24 * 60 <= opening_minute(local, kind, peak_dates)
+    and local < (last_day + 1) * 24 * 60
+}
+
 // Returns the period of a departure on a UTC date, or none if it doesn't fit in the calendar.
 // `peak_dates` are local dates of departure.
 pub fn period_of(
@@ -71,21 +94,11 @@ pub fn period_of(
   kind: Kind,
   peak_dates: [Pattern],
 ) -> Period? {
-  spec local = (day * 24 + 4) * 60 + departure.departs.minutes
-  spec is_peak = any travel_day: Day {
-    travel_day * 24 * 60 <= local < (travel_day + 1) * 24 * 60
-      and peak_dates.any(dates => dates.has(travel_day))
-  }
-
-  spec lead = if is_peak {
-    kind.peak_opens_before else kind.opens_before
-  } else {
-    kind.opens_before
-  }
+  spec local = local_minute(day, departure)
 
   claim if result is some(period) {
     period.flight == flight
-      and period.opens == local - lead
+      and period.opens == opening_minute(local, kind, peak_dates)
       and period.closes == local - kind.closes_before
   }
 
@@ -94,12 +107,11 @@ pub fn period_of(
     period.opens <= local - kind.opens_before and period.closes <= local
   }
 
-  claim (result is none)
-    == (local - lead < (first_day + 1) * 24 * 60 or local >= (last_day + 1) * 24 * 60)
+  claim (result is none) == not fits_calendar(local, kind, peak_dates)
 
   departs = try Minute.of(day * minutes_per_day + departure.departs.minutes + utc_offset_minutes)
   local_day = departs.floor_div(minutes_per_day)
-  prove is_peak == peak_dates.any(dates => dates.has(local_day))
+  prove is_on_peak_date(local, peak_dates) == peak_dates.any(dates => dates.has(local_day))
   opens_before = match kind.peak_opens_before {
     some(longer) if peak_dates.any(dates => dates.has(local_day)) => longer
     else => kind.opens_before
@@ -112,23 +124,160 @@ pub fn period_of(
   }
 }
 
+// Whether the period has the times that the departure's own kind sets.
+pub spec fn serves(
+  period: Period,
+  day: Day,
+  departure: Departure,
+  kinds: [Kind],
+  peak_dates: [Pattern],
+) -> Bool {
+  local = local_minute(day, departure)
+  any kind in kinds {
+    kind.name == departure.kind
+      and period.opens == opening_minute(local, kind, peak_dates)
+      and period.closes == local - kind.closes_before
+  }
+}
+
+// Whether the departure's kind is listed, and gives it a period inside the calendar.
+pub spec fn can_be_served(
+  day: Day,
+  departure: Departure,
+  kinds: [Kind],
+  peak_dates: [Pattern],
+) -> Bool {
+  any kind in kinds {
+    kind.name == departure.kind and fits_calendar(local_minute(day, departure), kind, peak_dates)
+  }
+}
+
+pub spec fn has_distinct_names(kinds: [Kind]) -> Bool {
+  every i, kind in kinds {
+    every j in 0..i { kinds[j].name != kind.name }
+  }
+}
+
 // Returns one period for each departure.
 pub fn periods_of(flights: Flights, kinds: [Kind], peak_dates: [Pattern]) -> List<Period> {
+  claim succeeds
+    == (has_distinct_names(kinds) and every flight: Name, day: Day {
+      if flights.departure(flight, day) is some(departure) {
+        can_be_served(day, departure, kinds, peak_dates)
+      }
+    })
+
+  // A period is listed once for each departure that it serves, and so never without one.
+  claim if succeeds {
+    every period: Period {
+      result.count_of(period) == all_days().count(
+        day => flights.departure(period.flight, day) is some(departure)
+          and serves(period, day, departure, kinds, peak_dates)
+      )
+    }
+  }
+
   var kinds_by_name = Map<Name, Kind>()
-  for kind in kinds {
+  for done, kind in kinds {
+    invariant has_distinct_names(kinds[..done])
+    invariant every earlier in kinds[..done] { kinds_by_name.get(earlier.name) == earlier }
+    invariant every name, known in kinds_by_name { known.name == name and kinds[..done].has(known) }
+
     if kinds_by_name.put(kind.name, kind) is not none { fail Problem.repeated_kind(kind.name) }
   }
 
   var periods = List<Period>()
   for flight, departures in flights.by_name {
+    invariant every name: Name, day: Day {
+      if not _rest.has(name) and flights.departure(name, day) is some(departure) {
+        can_be_served(day, departure, kinds, peak_dates)
+      }
+    }
+
+    invariant every period: Period {
+      periods.count_of(period)
+        == if _rest.has(period.flight) {
+          0
+        } else {
+          all_days().count(
+            day => flights.departure(period.flight, day) is some(departure)
+              and serves(period, day, departure, kinds, peak_dates)
+          )
+        }
+    }
+
+    spec earlier = periods
+    spec var served = SpecMap<Day, Departure>()
     for day, departure in departures {
+      invariant every other: Day {
+        served.get(other) == if _rest.has(other) { none } else { departures.get(other) }
+      }
+
+      invariant every other: Day {
+        if served.get(other) is some(done) { can_be_served(other, done, kinds, peak_dates) }
+      }
+
+      invariant every listed: Period {
+        periods.count_of(listed)
+          == if listed.flight == flight {
+            count_served(listed, served, kinds, peak_dates)
+          } else {
+            earlier.count_of(listed)
+          }
+      }
+
       kind =
         kinds_by_name.get(departure.kind) else fail Problem.unknown_kind(flight, departure.kind)
       period = period_of(flight, day, departure, kind, peak_dates)
         else fail Problem.outside_calendar(flight, day)
+
+      prove every listed: Period {
+        (listed == period)
+          == (listed.flight == flight and serves(listed, day, departure, kinds, peak_dates))
+      }
+
+      proof serve_one_more(served, day, departure, kinds, peak_dates)
+      spec served = served.with_entry(day, departure)
       periods.push(period)
     }
   }
 
   periods
+}
+
+// How many of one flight's departures the period serves.
+spec fn count_served(
+  period: Period,
+  departures: SpecMap<Day, Departure>,
+  kinds: [Kind],
+  peak_dates: [Pattern],
+) -> Int {
+  all_days().count(
+    day => departures.get(day) is some(departure)
+      and serves(period, day, departure, kinds, peak_dates)
+  )
+}
+
+proof fn serve_one_more(
+  before: SpecMap<Day, Departure>,
+  day: Day,
+  departure: Departure,
+  kinds: [Kind],
+  peak_dates: [Pattern],
+) {
+  require not before.has(day)
+
+  spec after = before.with_entry(day, departure)
+  claim every period: Period {
+    count_served(period, after, kinds, peak_dates)
+      == count_served(period, before, kinds, peak_dates)
+        + Int(serves(period, day, departure, kinds, peak_dates))
+  } by {
+    count_differs_at(
+      all_days(),
+      day - first_day,
+      other => after.get(other) is some(found) and serves(period, other, found, kinds, peak_dates),
+      other => before.get(other) is some(found) and serves(period, other, found, kinds, peak_dates),
+    )
+  }
 }

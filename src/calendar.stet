@@ -10,6 +10,14 @@ pub type Day = time.DayNumber
 pub const first_day: Day = -719_528  // 0000-01-01
 pub const last_day: Day = 2_932_896  // 9999-12-31
 
+// Each date once, so that a claim can count dates.
+pub spec fn all_days() -> [Day] {
+  claim result.size == last_day - first_day + 1
+  claim every i, day in result { day == first_day + i }
+
+  range_list(first_day, last_day + 1).map(number => Day.of(number) else first_day)
+}
+
 // No two times in the calendar are further apart than this.
 pub const calendar_minutes = (last_day - first_day + 1) * minutes_per_day
 
