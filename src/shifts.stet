@@ -2,7 +2,7 @@
 import ./belts { Minute, Period }
 import ./calendar { Day, Time, minutes_per_day }
 import ./flights { Name }
-import ./repeats { Dated }
+import ./repeats { Dated, times_listed }
 
 pub type StartTime = Time where 0 <= it.minutes < minutes_per_day, "must be from 00:00 to 23:59"
 
@@ -10,12 +10,7 @@ pub type StartTime = Time where 0 <= it.minutes < minutes_per_day, "must be from
 pub data Shift { name: Name, starts: StartTime }
 
 pub type Roster { pub readonly shifts: List<Shift> }
-  claim not @shifts.is_empty()
-  claim every i, shift in @shifts {
-    every j in 0..i {
-      @shifts[j].name != shift.name and @shifts[j].starts != shift.starts
-    }
-  }
+  claim is_roster(@shifts)
 
 pub type Problem = no_shifts | clash(Name, Name)
 
@@ -28,7 +23,16 @@ pub Problem is Shown {
   }
 }
 
+pub spec fn is_roster(shifts: [Shift]) -> Bool {
+  not shifts.is_empty() and every i, shift in shifts {
+    every j in 0..i {
+      shifts[j].name != shift.name and shifts[j].starts != shift.starts
+    }
+  }
+}
+
 pub fn Roster.new(shifts: [Shift]) -> Roster {
+  claim succeeds == is_roster(shifts)
   claim if succeeds { result.shifts == shifts }
 
   if shifts.is_empty() { fail Problem.no_shifts }
@@ -55,11 +59,21 @@ pub spec fn is_on_duty(roster: Roster, name: Name, day: Day, minute: Int) -> Boo
 
 pub spec fn start(shift: Shift, day: Int) -> Int { day * 24 * 60 + shift.starts.minutes }
 
+// Whether nobody who's on duty before this minute is on duty from then on.
+spec fn is_handover(roster: Roster, minute: Int) -> Bool {
+  every name: Name, day: Day, before: Int, after: Int {
+    if before < minute <= after {
+      not (is_on_duty(roster, name, day, before) and is_on_duty(roster, name, day, after))
+    }
+  }
+}
+
 // One shift on the date that it starts, and the minute at which the next takes over.
 data Duty { shift: Name, day: Day, ends: Int }
 
 fn Roster.duty_at(self, now: Minute) -> Duty {
   claim result.day * minutes_per_day <= now < result.ends < (result.day + 2) * minutes_per_day
+  claim if Minute.of(result.ends) is not none { is_handover(self, result.ends) }
   claim every minute: Int, name: Name, day: Day {
     if now <= minute < result.ends {
       is_on_duty(self, name, day, minute) == (name == result.shift and day == result.day)
@@ -84,6 +98,8 @@ fn Roster.duty_at(self, now: Minute) -> Duty {
     }
   }
 
+  spec next_day = (ends - next.starts.minutes).floor_div(minutes_per_day)
+  prove start(next, next_day) == ends
   Duty { shift: current.name, day: started_on, ends }
 }
 
@@ -113,6 +129,22 @@ pub spec fn belts_needed(periods: [Period], minute: Int) -> Int {
   periods.count(period => period.opens <= minute < period.closes)
 }
 
+pub spec fn flight_piece_minutes(pieces: [Dated<Piece>], flight: Name) -> Int {
+  piece_minutes(pieces.filter(piece => piece.value.flight == flight))
+}
+
+pub spec fn flight_period_minutes(periods: [Period], flight: Name) -> Int {
+  periods.filter(period => period.flight == flight).sum(period => period.closes - period.opens)
+}
+
+// Whether the piece has all of the period's minutes that fall in its shift, and no others.
+pub spec fn is_piece_of(roster: Roster, period: Period, day: Day, piece: Piece) -> Bool {
+  piece.flight == period.flight and every minute: Int {
+    (piece.opens.minutes <= minute - day * 24 * 60 < piece.closes.minutes)
+      == (period.opens <= minute < period.closes and is_on_duty(roster, piece.shift, day, minute))
+  }
+}
+
 pub fn Roster.cut(self, periods: [Period]) -> List<Dated<Piece>> {
   claim piece_minutes(result) == periods.sum(period => period.closes - period.opens)
 
@@ -120,6 +152,18 @@ pub fn Roster.cut(self, periods: [Period]) -> List<Dated<Piece>> {
   claim every minute: Int, shift: Name, day: Day {
     belts_given(result, shift, day, minute)
       == if is_on_duty(self, shift, day, minute) { belts_needed(periods, minute) } else { 0 }
+  }
+
+  // No flight loses a minute to another.
+  claim every flight: Name {
+    flight_piece_minutes(result, flight) == flight_period_minutes(periods, flight)
+  }
+
+  // A period has one piece for each shift that it meets, so nothing else cuts it, not even
+  // midnight.
+  claim every day: Day, piece: Piece {
+    times_listed(result, day, piece)
+      == periods.count(period => is_piece_of(self, period, day, piece))
   }
 
   var pieces = List<Dated<Piece>>()
@@ -133,6 +177,15 @@ pub fn Roster.cut(self, periods: [Period]) -> List<Dated<Piece>> {
         }
     }
 
+    invariant every flight: Name {
+      flight_piece_minutes(pieces, flight) == flight_period_minutes(periods[..done], flight)
+    }
+
+    invariant every day: Day, piece: Piece {
+      times_listed(pieces, day, piece)
+        == periods[..done].count(earlier => is_piece_of(self, earlier, day, piece))
+    }
+
     pieces.append(@cut_period(period))
   }
 
@@ -141,17 +194,34 @@ pub fn Roster.cut(self, periods: [Period]) -> List<Dated<Piece>> {
 
 fn Roster.cut_period(self, period: Period) -> List<Dated<Piece>> {
   claim every piece in result { piece.value.flight == period.flight }
+  claim every flight: Name {
+    result.filter(piece => piece.value.flight == flight)
+      == if flight == period.flight { result } else { [] }
+  }
+
   claim piece_minutes(result) == period.closes - period.opens
   claim every minute: Int, shift: Name, day: Day {
     belts_given(result, shift, day, minute)
       == Int(period.opens <= minute < period.closes and is_on_duty(self, shift, day, minute))
   }
 
+  claim every day: Day, piece: Piece {
+    times_listed(result, day, piece) == Int(is_piece_of(self, period, day, piece))
+  }
+
   var pieces = List<Dated<Piece>>(), opens = period.opens
   while opens < period.closes {
+    invariant opens == period.opens or opens == period.closes or is_handover(self, opens)
+    invariant every day: Day, listed: Piece {
+      times_listed(pieces, day, listed) == Int(
+        is_piece_of(self, period, day, listed) and day * 24 * 60 + listed.opens.minutes < opens
+      )
+    }
+
     duty = @duty_at(opens)
     closes = min(duty.ends, period.closes)
     midnight = duty.day * minutes_per_day
+    spec shift_day = duty.day
     piece = Piece {
       shift: duty.shift,
       flight: period.flight,
@@ -159,9 +229,39 @@ fn Roster.cut_period(self, period: Period) -> List<Dated<Piece>> {
       closes: Time { minutes: closes - midnight },
     }
 
+    prove is_piece_of(self, period, shift_day, piece)
+    prove every day: Day, other: Piece {
+      if is_piece_of(self, period, day, other)
+          and opens <= day * 24 * 60 + other.opens.minutes < closes {
+        day == shift_day and other == piece
+      }
+    } by {
+      pieces_match(self, period, shift_day, piece, day, other)
+    }
+
     pieces.push(Dated { day: duty.day, value: piece })
     opens = closes
   }
 
   pieces
+}
+
+// A period has at most one piece in a shift.
+proof fn pieces_match(
+  roster: Roster,
+  period: Period,
+  day: Day,
+  piece: Piece,
+  other_day: Day,
+  other: Piece,
+) {
+  require is_piece_of(roster, period, day, piece), is_piece_of(roster, period, other_day, other)
+
+  claim is_on_duty(roster, other.shift, other_day, other_day * 24 * 60 + other.opens.minutes)
+  claim if day == other_day and piece.shift == other.shift { piece == other }
+
+  prove is_on_duty(roster, other.shift, other_day, other_day * 24 * 60 + other.opens.minutes)
+  prove is_on_duty(roster, other.shift, other_day, other_day * 24 * 60 + other.closes.minutes - 1)
+  prove is_on_duty(roster, piece.shift, day, day * 24 * 60 + piece.opens.minutes)
+  prove is_on_duty(roster, piece.shift, day, day * 24 * 60 + piece.closes.minutes - 1)
 }
