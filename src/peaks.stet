@@ -19,8 +19,11 @@ pub fn peak_of(pieces: [Dated<Piece>], shift: Name) -> ShiftPeak {
   claim result.shift == shift
   claim every day: Day, minute: Int { belts_given(pieces, shift, day, minute) <= result.belts }
   claim result.belts == 0 or any day: Day { is_peak(pieces, shift, day, result.belts) }
+
+  // Each date on which the shift needs a belt is listed once, with its peak, and no other is
+  // listed.
   claim every day: Day, belts: Int {
-    if occurrences(result.by_date, day, belts) > 0 { is_peak(pieces, shift, day, belts) }
+    occurrences(result.by_date, day, belts) == Int(belts > 0 and is_peak(pieces, shift, day, belts))
   }
 
   daily = daily_peaks(pieces, shift)
@@ -31,6 +34,10 @@ fn daily_peaks(pieces: [Dated<Piece>], shift: Name) -> List<Dated<Int>> {
   claim every peak in result { is_peak(pieces, shift, peak.day, peak.value) }
   claim every piece in pieces {
     if piece.value.shift == shift { result.any(peak => peak.day == piece.day) }
+  }
+
+  claim every day: Day, belts: Int {
+    times_listed(result, day, belts) == Int(belts > 0 and is_peak(pieces, shift, day, belts))
   }
 
   var by_day = Map<Day, List<Piece>>()
@@ -44,12 +51,27 @@ fn daily_peaks(pieces: [Dated<Piece>], shift: Name) -> List<Dated<Int>> {
       if earlier.value.shift == shift { by_day.has(earlier.day) }
     }
 
+    invariant every _, group in by_day { not group.is_empty() }
+
     if piece.value.shift == shift { by_day.get_or_insert(piece.day, []).push(piece.value) }
   }
 
   peaks = by_day.map((day, group) => Dated { day, value: most_at_once(group) })
 
   prove every day, _ in by_day { peaks.any(peak => peak.day == day) }
+  prove every peak in peaks {
+    peak.value > 0 and is_peak(pieces, shift, peak.day, peak.value)
+  }
+
+  prove every i, peak in peaks {
+    every j in 0..i { peaks[j].day != peak.day }
+  }
+
+  prove every day: Day, belts: Int { times_listed(peaks, day, belts) <= 1 }
+  prove every day: Day, belts: Int {
+    if belts > 0 and is_peak(pieces, shift, day, belts) { by_day.has(day) }
+  }
+
   peaks
 }
 
@@ -61,7 +83,9 @@ spec fn open_at(pieces: [Piece], minute: Int) -> Int {
 fn most_at_once(pieces: [Piece]) -> Int {
   claim every minute: Int { open_at(pieces, minute) <= result }
   claim any minute in 0..=2880 { open_at(pieces, minute) == result }
+  claim pieces.is_empty() or result > 0
 
+  prove every piece in pieces { open_at(pieces, piece.opens.minutes) > 0 }
   end = pieces.map(piece => piece.closes.minutes).max() else return 0
   var open = List.filled(end, 0)
   for done, piece in pieces {

@@ -4,8 +4,8 @@ must only panic explicitly
 import json { Json }
 import ./belts { Kind, Opening, Period }
 import ./calendar { Day, Pattern }
-import ./flights { Exception, Flights, Schedule }
-import ./peaks { ShiftPeak, peak_of }
+import ./flights { Exception, Flights, Name, Schedule }
+import ./peaks { ShiftPeak, is_peak, peak_of }
 import ./repeats { Repeating, fold, occurrences, times_listed }
 import ./shifts { Piece, Roster, Shift, belts_needed, is_on_duty }
 
@@ -29,6 +29,32 @@ pub fn plan(season: Season) -> Timetable {
   roster = Roster(season.shifts)
   departures = Flights(season.schedules, season.exceptions)
   summarize(belts.periods_of(departures, season.kinds, season.peak_dates), roster)
+}
+
+// Whether this is the most belts that are open at once during the shift that starts on this date.
+spec fn is_daily_peak(
+  periods: [Period],
+  roster: Roster,
+  shift: Name,
+  day: Day,
+  count: Int,
+) -> Bool {
+  (every minute: Int {
+    if is_on_duty(roster, shift, day, minute) { belts_needed(periods, minute) <= count }
+  })
+    and any minute: Int {
+      is_on_duty(roster, shift, day, minute) and belts_needed(periods, minute) == count
+    }
+}
+
+// A shift has one peak for each date on which it needs a belt, and none for any other.
+spec fn has_daily_peaks(timetable: Timetable, periods: [Period], roster: Roster) -> Bool {
+  every peak in timetable.peaks {
+    every day: Day, count: Int {
+      occurrences(peak.by_date, day, count)
+        == Int(count > 0 and is_daily_peak(periods, roster, peak.shift, day, count))
+    }
+  }
 }
 
 fn summarize(periods: [Period], roster: Roster) -> Timetable {
@@ -57,7 +83,15 @@ fn summarize(periods: [Period], roster: Roster) -> Timetable {
     }
   }
 
+  claim has_daily_peaks(result, periods, roster)
+
   pieces = roster.cut(periods)
+  prove every shift: Name, day: Day, count: Int {
+    if count > 0 {
+      is_peak(pieces, shift, day, count) == is_daily_peak(periods, roster, shift, day, count)
+    }
+  }
+
   starts = Map.of_pairs(roster.shifts.map(shift => (shift.name, shift.starts.minutes)))
   Timetable {
     periods: fold(periods.map(period => period.dated()))
