@@ -1,13 +1,15 @@
 // The library's entry: `plan` turns a season's schedules into a timetable for the belts.
 must only panic explicitly
 
+part timetable_rules
+
 import json { Json }
 import ./belts { Kind, Opening, Period }
-import ./calendar { Day, Pattern }
-import ./flights { Exception, Flights, Name, Schedule }
+import ./calendar { Day, Pattern, all_days }
+import ./flights { Exception, Flights, Name, Schedule, amended }
 import ./peaks { ShiftPeak, is_peak, peak_of }
 import ./repeats { Repeating, fold, occurrences, times_listed }
-import ./shifts { Piece, Roster, Shift, belts_needed, is_on_duty }
+import ./shifts { Piece, Roster, Shift, belts_needed, is_on_duty, is_piece_of }
 
 // The schedules and exceptions are the airlines', in UTC. The rest is the planner's, in local time.
 pub data Season is Json {
@@ -26,64 +28,35 @@ pub data Timetable is Json {
 }
 
 pub fn plan(season: Season) -> Timetable {
-  roster = Roster(season.shifts)
-  departures = Flights(season.schedules, season.exceptions)
-  summarize(belts.periods_of(departures, season.kinds, season.peak_dates), roster)
-}
-
-// Whether this is the most belts that are open at once during the shift that starts on this date.
-spec fn is_daily_peak(
-  periods: [Period],
-  roster: Roster,
-  shift: Name,
-  day: Day,
-  count: Int,
-) -> Bool {
-  (every minute: Int {
-    if is_on_duty(roster, shift, day, minute) { belts_needed(periods, minute) <= count }
-  })
-    and any minute: Int {
-      is_on_duty(roster, shift, day, minute) and belts_needed(periods, minute) == count
-    }
-}
-
-// A shift has one peak for each date on which it needs a belt, and none for any other.
-spec fn has_daily_peaks(timetable: Timetable, periods: [Period], roster: Roster) -> Bool {
-  every peak in timetable.peaks {
-    every day: Day, count: Int {
-      occurrences(peak.by_date, day, count)
-        == Int(count > 0 and is_daily_peak(periods, roster, peak.shift, day, count))
+  claim succeeds == can_be_planned(season)
+  claim if succeeds {
+    any periods: List<Period>, roster: Roster {
+      roster.shifts == season.shifts
+        and has_one_period_per_departure(season, periods)
+        and lists_periods(result, periods)
+        and lists_pieces(result, periods, roster)
+        and has_season_peaks(result, periods, roster)
+        and has_daily_peaks(result, periods, roster)
     }
   }
+
+  roster = Roster(season.shifts)
+  departures = Flights(season.schedules, season.exceptions)
+  periods = belts.periods_of(departures, season.kinds, season.peak_dates)
+  prove has_one_period_per_departure(season, periods)
+  summarize(periods, roster)
 }
 
 fn summarize(periods: [Period], roster: Roster) -> Timetable {
-  claim every day: Day, opening: Opening {
-    occurrences(result.periods, day, opening)
-      == times_listed(periods.map(period => period.dated()), day, opening)
-  }
+  claim lists_periods(result, periods)
+  claim lists_pieces(result, periods, roster)
+  claim has_season_peaks(result, periods, roster)
+  claim has_daily_peaks(result, periods, roster)
 
+  // So what `Roster.cut` claims of belt minutes holds of the timetable's pieces too.
   claim every day: Day, piece: Piece {
     occurrences(result.pieces, day, piece) == times_listed(roster.cut(periods), day, piece)
   }
-
-  claim result.peaks.map(peak => peak.shift) == roster.shifts.map(shift => shift.name)
-
-  // A shift that's given its peak is never short of a belt.
-  claim every peak in result.peaks {
-    every day: Day, minute: Int {
-      if is_on_duty(roster, peak.shift, day, minute) { belts_needed(periods, minute) <= peak.belts }
-    }
-  }
-
-  // Nor is it given one that it never uses.
-  claim every peak in result.peaks {
-    peak.belts == 0 or any day: Day, minute: Int {
-      is_on_duty(roster, peak.shift, day, minute) and belts_needed(periods, minute) == peak.belts
-    }
-  }
-
-  claim has_daily_peaks(result, periods, roster)
 
   pieces = roster.cut(periods)
   prove every shift: Name, day: Day, count: Int {

@@ -1,0 +1,82 @@
+// The terms of `plan`'s claims, which say what a season's timetable has to hold.
+part of timetable
+
+spec fn can_be_planned(season: Season) -> Bool {
+  shifts.is_roster(season.shifts)
+    and flights.is_consistent(season.schedules, season.exceptions)
+    and belts.has_distinct_names(season.kinds)
+    and every flight: Name, day: Day {
+      if amended(season.schedules, season.exceptions, flight, day) is some(departure) {
+        belts.can_be_served(day, departure, season.kinds, season.peak_dates)
+      }
+    }
+}
+
+spec fn has_one_period_per_departure(season: Season, periods: [Period]) -> Bool {
+  every period: Period {
+    periods.count_of(period) == all_days().count(
+      day => amended(season.schedules, season.exceptions, period.flight, day) is some(departure)
+        and belts.serves(period, day, departure, season.kinds, season.peak_dates)
+    )
+  }
+}
+
+// The patterns give each period on the date that it opens, and nothing else.
+spec fn lists_periods(timetable: Timetable, periods: [Period]) -> Bool {
+  every day: Day, opening: Opening {
+    occurrences(timetable.periods, day, opening)
+      == times_listed(periods.map(period => period.dated()), day, opening)
+  }
+}
+
+// The patterns give each period's part of each shift that it meets, and nothing else.
+spec fn lists_pieces(timetable: Timetable, periods: [Period], roster: Roster) -> Bool {
+  every day: Day, piece: Piece {
+    occurrences(timetable.pieces, day, piece)
+      == periods.count(period => is_piece_of(roster, period, day, piece))
+  }
+}
+
+spec fn has_season_peaks(timetable: Timetable, periods: [Period], roster: Roster) -> Bool {
+  is_never_short = every peak in timetable.peaks {
+    every day: Day, minute: Int {
+      if is_on_duty(roster, peak.shift, day, minute) { belts_needed(periods, minute) <= peak.belts }
+    }
+  }
+
+  uses_every_belt = every peak in timetable.peaks {
+    peak.belts == 0 or any day: Day, minute: Int {
+      is_on_duty(roster, peak.shift, day, minute) and belts_needed(periods, minute) == peak.belts
+    }
+  }
+
+  timetable.peaks.map(peak => peak.shift) == roster.shifts.map(shift => shift.name)
+    and is_never_short
+    and uses_every_belt
+}
+
+// Whether this is the most belts that are open at once during the shift that starts on this date.
+spec fn is_daily_peak(
+  periods: [Period],
+  roster: Roster,
+  shift: Name,
+  day: Day,
+  count: Int,
+) -> Bool {
+  (every minute: Int {
+    if is_on_duty(roster, shift, day, minute) { belts_needed(periods, minute) <= count }
+  })
+    and any minute: Int {
+      is_on_duty(roster, shift, day, minute) and belts_needed(periods, minute) == count
+    }
+}
+
+// A shift has one peak for each date on which it needs a belt, and none for any other.
+spec fn has_daily_peaks(timetable: Timetable, periods: [Period], roster: Roster) -> Bool {
+  every peak in timetable.peaks {
+    every day: Day, count: Int {
+      occurrences(peak.by_date, day, count)
+        == Int(count > 0 and is_daily_peak(periods, roster, peak.shift, day, count))
+    }
+  }
+}
