@@ -177,6 +177,16 @@ pub fn periods_of(flights: Flights, kinds: [Kind], peak_dates: [Pattern]) -> Lis
     }
   }
 
+  claim if succeeds {
+    every flight: Name, day: Day {
+      if flights.departure(flight, day) is some(departure) {
+        any period in result {
+          period.flight == flight and serves(period, day, departure, kinds, peak_dates)
+        }
+      }
+    }
+  }
+
   var kinds_by_name = Map<Name, Kind>()
   for done, kind in kinds {
     invariant has_distinct_names(kinds[..done])
@@ -190,7 +200,9 @@ pub fn periods_of(flights: Flights, kinds: [Kind], peak_dates: [Pattern]) -> Lis
   for flight, departures in flights.by_name {
     invariant every name: Name, day: Day {
       if not _rest.has(name) and flights.departure(name, day) is some(departure) {
-        can_be_served(day, departure, kinds, peak_dates)
+        can_be_served(day, departure, kinds, peak_dates) and any listed in periods {
+          listed.flight == name and serves(listed, day, departure, kinds, peak_dates)
+        }
       }
     }
 
@@ -214,7 +226,11 @@ pub fn periods_of(flights: Flights, kinds: [Kind], peak_dates: [Pattern]) -> Lis
       }
 
       invariant every other: Day {
-        if served.get(other) is some(done) { can_be_served(other, done, kinds, peak_dates) }
+        if served.get(other) is some(done) {
+          can_be_served(other, done, kinds, peak_dates) and any listed in periods {
+            listed.flight == flight and serves(listed, other, done, kinds, peak_dates)
+          }
+        }
       }
 
       invariant every listed: Period {
@@ -225,6 +241,8 @@ pub fn periods_of(flights: Flights, kinds: [Kind], peak_dates: [Pattern]) -> Lis
             earlier.count_of(listed)
           }
       }
+
+      invariant earlier.is_prefix_of(periods)
 
       kind =
         kinds_by_name.get(departure.kind) else fail Problem.unknown_kind(flight, departure.kind)

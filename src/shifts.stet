@@ -145,6 +145,10 @@ pub spec fn is_piece_of(roster: Roster, period: Period, day: Day, piece: Piece) 
   }
 }
 
+pub spec fn covers(piece: Piece, day: Day, flight: Name, minute: Int) -> Bool {
+  piece.flight == flight and piece.opens.minutes <= minute - day * 24 * 60 < piece.closes.minutes
+}
+
 pub fn Roster.cut(self, periods: [Period]) -> List<Dated<Piece>> {
   claim piece_minutes(result) == periods.sum(period => period.closes - period.opens)
 
@@ -157,6 +161,12 @@ pub fn Roster.cut(self, periods: [Period]) -> List<Dated<Piece>> {
   // No flight loses a minute to another.
   claim every flight: Name {
     flight_piece_minutes(result, flight) == flight_period_minutes(periods, flight)
+  }
+
+  claim every period in periods {
+    every minute in period.opens..period.closes {
+      any piece in result { covers(piece.value, piece.day, period.flight, minute) }
+    }
   }
 
   // A period has one piece for each shift that it meets, so nothing else cuts it, not even
@@ -207,6 +217,10 @@ fn Roster.cut_period(self, period: Period) -> List<Dated<Piece>> {
 
   claim every day: Day, piece: Piece {
     times_listed(result, day, piece) == Int(is_piece_of(self, period, day, piece))
+  }
+
+  claim every minute in period.opens..period.closes {
+    any piece in result { covers(piece.value, piece.day, period.flight, minute) }
   }
 
   var pieces = List<Dated<Piece>>(), opens = period.opens

@@ -9,7 +9,7 @@ import ./calendar { Day, Pattern, all_days }
 import ./flights { Exception, Flights, Name, Schedule, amended }
 import ./peaks { ShiftPeak, is_peak, peak_of }
 import ./repeats { Repeating, fold, occurrences, times_listed }
-import ./shifts { Piece, Roster, Shift, belts_needed, is_on_duty, is_piece_of }
+import ./shifts { Piece, Roster, Shift, belts_needed, covers, is_on_duty, is_piece_of }
 
 // The schedules and exceptions are the airlines', in UTC. The rest is the planner's, in local time.
 pub data Season is Json {
@@ -40,10 +40,23 @@ pub fn plan(season: Season) -> Timetable {
     }
   }
 
+  // No departure is left without a staffed belt at any minute of its usual loading time.
+  claim if succeeds {
+    every flight: Name, minute: Int {
+      if is_loading(season, flight, minute) { has_staffed_belt(result, flight, minute) }
+    }
+  }
+
   roster = Roster(season.shifts)
   departures = Flights(season.schedules, season.exceptions)
   periods = belts.periods_of(departures, season.kinds, season.peak_dates)
   prove has_one_period_per_departure(season, periods)
+  prove every flight: Name, minute: Int {
+    if is_loading(season, flight, minute) {
+      periods.any(period => period.flight == flight and period.opens <= minute < period.closes)
+    }
+  }
+
   summarize(periods, roster)
 }
 
@@ -52,6 +65,9 @@ fn summarize(periods: [Period], roster: Roster) -> Timetable {
   claim lists_pieces(result, periods, roster)
   claim has_season_peaks(result, periods, roster)
   claim has_daily_peaks(result, periods, roster)
+  claim every period in periods {
+    every minute in period.opens..period.closes { has_staffed_belt(result, period.flight, minute) }
+  }
 
   // So what `Roster.cut` claims of belt minutes holds of the timetable's pieces too.
   claim every day: Day, piece: Piece {
@@ -66,7 +82,7 @@ fn summarize(periods: [Period], roster: Roster) -> Timetable {
   }
 
   starts = Map.of_pairs(roster.shifts.map(shift => (shift.name, shift.starts.minutes)))
-  Timetable {
+  timetable = Timetable {
     periods: fold(periods.map(period => period.dated()))
       .sorted_by(it => (it.value.flight[..], it.dates.first, it.value.opens.minutes)),
     pieces: fold(pieces).sorted_by(it => {
@@ -75,4 +91,7 @@ fn summarize(periods: [Period], roster: Roster) -> Timetable {
     }),
     peaks: roster.shifts.map(shift => peak_of(pieces, shift.name)),
   }
+
+  prove every piece in pieces { occurrences(timetable.pieces, piece.day, piece.value) > 0 }
+  timetable
 }

@@ -80,3 +80,22 @@ spec fn has_daily_peaks(timetable: Timetable, periods: [Period], roster: Roster)
     }
   }
 }
+
+// Whether one of the flight's departures needs a belt at this minute, even on an ordinary date.
+spec fn is_loading(season: Season, flight: Name, minute: Int) -> Bool {
+  any day: Day {
+    amended(season.schedules, season.exceptions, flight, day) is some(departure)
+      and any kind in season.kinds {
+        kind.name == departure.kind
+          and kind.closes_before < belts.local_minute(day, departure) - minute <= kind.opens_before
+      }
+  }
+}
+
+spec fn has_staffed_belt(timetable: Timetable, flight: Name, minute: Int) -> Bool {
+  any pattern in timetable.pieces {
+    any day: Day {
+      pattern.dates.has(day) and covers(pattern.value, day, flight, minute)
+    }
+  }
+}
