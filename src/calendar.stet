@@ -59,6 +59,16 @@ pub type Weekday = Int where 0 <= it <= 6
 
 pub fn weekday(day: Day) -> Weekday { (day + 3).floor_mod(7) }  // Day 0 was a Thursday.
 
+// The date in the week from `first` that has the same weekday as a later one.
+pub spec fn in_first_week(first: Day, later: Day) -> Day {
+  opaque
+
+  claim weekday(result) == weekday(later)
+  claim if first <= later { first <= result <= later and result < first + 7 }
+
+  if later < first { later } else { first + (later - first) % 7 }
+}
+
 // A set of weekdays, written as airlines do: 1.3...7 is Monday, Wednesday and Sunday.
 pub data Weekdays { flags: [Bool; 7] }
 
@@ -99,9 +109,27 @@ pub fn Pattern.has(self, day: Day) -> Bool {
   @first <= day <= @last and @weekdays.flags[weekday(day)]
 }
 
+// Most claims call `has` just as the code does, and would share a mistake in it. So this one ties
+// it to the standard library's calendar.
+claim every pattern: Pattern, day: Day {
+  pattern.has(day)
+    == (date(pattern.first) <= date(day) <= date(pattern.last)
+      and pattern.weekdays.flags[date(day).weekday() - 1])
+}
+
 pub fn Pattern.is_empty(self) -> Bool {
+  claim result == every day: Day { not @has(day) }
+
   for day in @first..min(@last + 1, @first + 7) {
+    invariant every earlier: Day {
+      if earlier < day { not @has(earlier) }
+    }
+
     if @has(day) { return false }
+  }
+
+  prove every day: Day {
+    if @first <= day <= @last { not @has(in_first_week(@first, day)) }
   }
 
   true

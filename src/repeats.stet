@@ -1,5 +1,5 @@
 // Folds dated values into repeating patterns, and expands them again.
-import ./calendar { Day, Pattern, Weekdays, last_day, weekday }
+import ./calendar { Day, Pattern, Weekdays, in_first_week, last_day, weekday }
 
 pub data Dated<T> { day: Day, value: T }
 
@@ -13,6 +13,23 @@ pub spec fn occurrences<T: Key>(patterns: [Repeating<T>], day: Day, value: T) ->
 
 pub spec fn times_listed<T: Key>(items: [Dated<T>], day: Day, value: T) -> Int {
   items.count(item => item.value == value and item.day == day)
+}
+
+// Whether the range begins and ends on dates that the pattern includes.
+pub spec fn is_tight(dates: Pattern) -> Bool { dates.has(dates.first) and dates.has(dates.last) }
+
+// Every range is tight, and a value never has several patterns where one would do.
+pub spec fn is_compact<T: Key>(patterns: [Repeating<T>]) -> Bool {
+  (every pattern in patterns { is_tight(pattern.dates) }) and every value: T, single: Pattern {
+    if every day: Day { occurrences(patterns, day, value) == Int(single.has(day)) } {
+      patterns.count(pattern => pattern.value == value) <= 1
+    }
+  }
+}
+
+// Whether these are the pattern's dates, each listed once.
+spec fn are_days_of(days: [Day], pattern: Pattern) -> Bool {
+  every day: Day { days.count_of(day) == Int(pattern.has(day)) }
 }
 
 // Lists each pattern's value on each of its dates, one pattern after another.
@@ -50,6 +67,8 @@ pub fn fold<T: Key + Copy>(items: [Dated<T>]) -> List<Repeating<T>> {
     occurrences(result, day, value) == times_listed(items, day, value)
   }
 
+  claim is_compact(result)
+
   var days_by_value = Map<T, List<Day>>()
   for done, item in items {
     invariant every day: Day, value: T {
@@ -67,6 +86,18 @@ pub fn fold<T: Key + Copy>(items: [Dated<T>]) -> List<Repeating<T>> {
         == if _rest.has(value) { 0 } else { times_listed(items, day, value) }
     }
 
+    invariant every pattern in patterns { is_tight(pattern.dates) }
+    invariant every value: T {
+      if _rest.has(value) { patterns.count(pattern => pattern.value == value) == 0 }
+    }
+
+    invariant every value: T, single: Pattern {
+      if every day: Day { times_listed(items, day, value) == Int(single.has(day)) } {
+        patterns.count(pattern => pattern.value == value) <= 1
+      }
+    }
+
+    prove every day: Day { days.count_of(day) == times_listed(items, day, next) }
     patterns.append(fold_days(days).map(dates => Repeating { dates, value: next }))
   }
 
@@ -83,6 +114,11 @@ fn fold_days(days: [Day]) -> List<Pattern> {
     result.count(pattern => pattern.has(day)) == days.count_of(day)
   }
 
+  claim every pattern in result { is_tight(pattern) }
+  claim every single: Pattern {
+    if are_days_of(days, single) { result.size <= 1 }
+  }
+
   consecutive = cover(days, :consecutive)
   overlapping = cover(days, :overlapping)
   if overlapping.size < consecutive.size { overlapping } else { consecutive }
@@ -97,6 +133,11 @@ fn uncovered_count(uncovered: Uncovered, day: Day) -> Int { uncovered.get(day) e
 fn cover(days: [Day], layout: Layout) -> List<Pattern> {
   claim every day: Day {
     result.count(pattern => pattern.has(day)) == days.count_of(day)
+  }
+
+  claim every pattern in result { is_tight(pattern) }
+  claim every single: Pattern {
+    if are_days_of(days, single) { result.size <= 1 }
   }
 
   var uncovered = Uncovered(), patterns = List<Pattern>()
@@ -119,7 +160,17 @@ fn cover(days: [Day], layout: Layout) -> List<Pattern> {
       0 <= uncovered_count(uncovered, day) <= in_order[done..].count_of(day)
     }
 
+    invariant every single: Pattern {
+      if are_days_of(days, single) and not patterns.is_empty() {
+        patterns.size == 1 and every day: Day { uncovered_count(uncovered, day) == 0 }
+      }
+    }
+
     if uncovered_count(uncovered, first) == 0 { continue }
+    prove every day: Day {
+      if uncovered_count(uncovered, day) > 0 { first <= day }
+    }
+
     pattern = longest_pattern(uncovered, first, layout)
     mark_covered(edit uncovered, pattern)
     patterns.push(pattern)
@@ -144,13 +195,25 @@ fn mark_covered(edit uncovered: Uncovered, pattern: Pattern) {
   }
 }
 
+// Whether just the pattern's dates are uncovered, and none of them is before `first`.
+spec fn is_all_that_remains(single: Pattern, uncovered: Uncovered, first: Day) -> Bool {
+  every day: Day {
+    uncovered_count(uncovered, day) == Int(single.has(day))
+      and (first <= day or not single.has(day))
+  }
+}
+
 // The first week decides the weekdays, and the pattern runs until one of them is missing.
 fn longest_pattern(uncovered: Uncovered, first: Day, layout: Layout) -> Pattern {
   require uncovered_count(uncovered, first) > 0
 
-  claim result.has(first)
+  claim result.has(first) and is_tight(result)
   claim every day: Day {
     if result.has(day) { uncovered_count(uncovered, day) > 0 }
+  }
+
+  claim every single: Pattern, day: Day {
+    if is_all_that_remains(single, uncovered, first) and single.has(day) { result.has(day) }
   }
 
   var flags = [false; 7], last = first
@@ -158,6 +221,42 @@ fn longest_pattern(uncovered: Uncovered, first: Day, layout: Layout) -> Pattern 
   for day in first + 1..last_day + 1 {
     invariant every other: Day {
       if first <= other < day and flags[weekday(other)] { uncovered_count(uncovered, other) > 0 }
+    }
+
+    invariant first <= last < day and flags[weekday(first)] and flags[weekday(last)]
+    invariant every single: Pattern, other: Day {
+      if is_all_that_remains(single, uncovered, first) and single.has(other) and other < day {
+        other <= last and flags[weekday(other)]
+      }
+    }
+
+    invariant every single: Pattern {
+      if is_all_that_remains(single, uncovered, first) {
+        every i in 0..7 {
+          if flags[i] { single.weekdays.flags[i] }
+        }
+      }
+    }
+
+    spec earlier = in_first_week(first, day)
+    prove every single: Pattern {
+      if is_all_that_remains(single, uncovered, first) and single.has(day) and day >= first + 7 {
+        flags[weekday(day)]
+      }
+    } by {
+      prove single.has(first)
+      prove single.has(earlier)
+      prove flags[weekday(earlier)]
+    }
+
+    prove every single: Pattern {
+      if is_all_that_remains(single, uncovered, first)
+          and flags[weekday(day)]
+          and not single.has(day) {
+        single.last < day
+      }
+    } by {
+      prove single.has(first)
     }
 
     is_expected = flags[weekday(day)]

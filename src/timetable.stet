@@ -8,7 +8,7 @@ import ./belts { Kind, Opening, Period }
 import ./calendar { Day, Pattern, all_days }
 import ./flights { Exception, Flights, Name, Schedule, amended }
 import ./peaks { ShiftPeak, is_peak, peak_of }
-import ./repeats { Repeating, fold, occurrences, times_listed }
+import ./repeats { Repeating, fold, is_compact, occurrences, times_listed }
 import ./shifts { Piece, Roster, Shift, belts_needed, covers, is_on_duty, is_piece_of }
 
 // The schedules and exceptions are the airlines', in UTC. The rest is the planner's, in local time.
@@ -40,6 +40,8 @@ pub fn plan(season: Season) -> Timetable {
     }
   }
 
+  claim if succeeds { has_compact_patterns(result) }
+
   // No departure is left without a staffed belt at any minute of its usual loading time.
   claim if succeeds {
     every flight: Name, minute: Int {
@@ -65,6 +67,7 @@ fn summarize(periods: [Period], roster: Roster) -> Timetable {
   claim lists_pieces(result, periods, roster)
   claim has_season_peaks(result, periods, roster)
   claim has_daily_peaks(result, periods, roster)
+  claim has_compact_patterns(result)
   claim every period in periods {
     every minute in period.opens..period.closes { has_staffed_belt(result, period.flight, minute) }
   }

@@ -81,6 +81,12 @@ spec fn has_daily_peaks(timetable: Timetable, periods: [Period], roster: Roster)
   }
 }
 
+spec fn has_compact_patterns(timetable: Timetable) -> Bool {
+  is_compact(timetable.periods)
+    and is_compact(timetable.pieces)
+    and every peak in timetable.peaks { is_compact(peak.by_date) }
+}
+
 // Whether one of the flight's departures needs a belt at this minute, even on an ordinary date.
 spec fn is_loading(season: Season, flight: Name, minute: Int) -> Bool {
   any day: Day {
