@@ -1,11 +1,12 @@
 // What the airlines send: schedules and their exceptions. Every date and time here is in UTC.
 import json { Json }
+import unicode
 import ./calendar { Day, Pattern, Time, date, minutes_per_day }
 
 // Names are compared exactly, so a stray space would make a second flight that looks like the
 // first.
 pub type Name = Text
-  where not it.is_empty() and it == it.trim(), "can't be blank, or begin or end with a space"
+  where not it.is_empty() and it == unicode.trim(it), "can't be blank, or begin or end with a space"
 
 // A delay may cross midnight and keep its date. A larger suffix, as in 21:30+4, is most likely
 // meant as a time zone.

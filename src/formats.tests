@@ -54,3 +54,10 @@ test "a misspelled field is refused, and not skipped" {
   expect error_for("peak_dates", "peak_days").contains("peak_days isn't allowed here")
   expect error_for(`"cancel"`, `"change", "depart": "03:00"`).contains("depart isn't allowed here")
 }
+
+test "a name can't begin or end with a space of any kind" {
+  name = each(`EK201\u00a0`, `\u2009EK201`, `\u3000`, `EK201\t`, "")
+  expect error_for("EK201", name)
+    == `"schedules[0].flight": can't be blank, or begin or end with a space`
+  expect error_for("EK201", "EK 201") == "accepted"
+}
