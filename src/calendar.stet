@@ -49,6 +49,9 @@ pub Time is FromText {
       else => return none
     }
 
+    // In 23:30+01, the suffix is a time zone and not the next day.
+    if days != 0 and suffix is [_, '0', ..] { return none }
+
     whole_days = try Offset.of(try days.checked_mul(minutes_per_day))
     Time { minutes: try Offset.of(whole_days + Int(clock.hour) * 60 + Int(clock.minute)) }
   }

@@ -13,6 +13,11 @@ test "a malformed time is refused" {
   expect Time.read(text) is none
 }
 
+test "a time zone isn't taken for another day" {
+  expect Time.read(each("23:30+01", "23:30-01", "23:30+0100", "23:30+01:00")) is none
+  expect Time.read(each("23:30+0", "23:30+00")) == Time { minutes: 1410 }
+}
+
 test "a time reads back as it's written" (value: Time) { expect Time.read("{value}") == value }
 
 test "weekdays read back as they're written" (days: Weekdays) {
