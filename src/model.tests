@@ -2,10 +2,10 @@
 // calendar, and none of the planner's functions.
 import time
 import ./calendar { Pattern }
-import ./flights { Exception }
+import ./flights { Exception, Problem }
 import ./repeats { Repeating }
 import ./shifts { Shift }
-import ./timetable { Season, plan }
+import ./timetable { Season, Timetable, plan }
 
 fn dates_of(pattern: Pattern) -> List<time.Date> {
   time.Date.from_day_number(pattern.first)
@@ -15,8 +15,8 @@ fn dates_of(pattern: Pattern) -> List<time.Date> {
 
 data Flown { flight: Text, date: time.Date, kind: Text, minutes: Int }
 
-// Returns false, and changes nothing, if the message should be refused.
-fn receive(edit flown: List<Flown>, message: Exception) -> Bool {
+// Returns the reason, and changes nothing, if the message should be refused.
+fn receive(edit flown: List<Flown>, message: Exception) -> Problem? {
   (flight, pattern) = match message {
     :add(schedule) => (schedule.flight, schedule.dates)
     :cancel(cancellation) => (cancellation.flight, cancellation.dates)
@@ -24,8 +24,13 @@ fn receive(edit flown: List<Flown>, message: Exception) -> Bool {
   }
 
   dates = Set.of(dates_of(pattern))
-  is_flown = flown.any(it => it.flight == flight and dates.has(it.date))
-  if is_flown == (message is :add(_)) { return false }
+  first_flown =
+    flown.filter(it => it.flight == flight and dates.has(it.date)).map(it => it.date).min()
+  if first_flown is some(date) and message is :add(_) {
+    return Problem.flies_twice(flight, date.day_number())
+  }
+
+  if first_flown is none and message is not :add(_) { return Problem.no_departure(flight, pattern) }
 
   match message {
     :add(schedule) => for date in dates {
@@ -39,7 +44,7 @@ fn receive(edit flown: List<Flown>, message: Exception) -> Bool {
     }
   }
 
-  true
+  none
 }
 
 // Local times are kept as the Moments at which a UTC clock would show them.
@@ -74,8 +79,19 @@ fn shift_length(season: Season, shift: Shift) -> Duration {
   1m * minutes
 }
 
+fn expect_order(season: Season, timetable: Timetable) {
+  starts = Map.of(season.shifts, shift => (shift.name, shift.starts.minutes))
+  expect timetable.periods.map(it => (it.value.flight, it.dates.first)).is_sorted()
+  expect timetable.pieces
+    .map(it => (starts[it.value.shift], it.value.flight, it.dates.first))
+    .is_sorted()
+  expect timetable.peaks.map(peak => peak.shift) == season.shifts.map(shift => shift.name)
+}
+
 fn expect_timetable(season: Season, flown: [Flown]) {
   timetable = plan(season)
+  expect_order(season, timetable)
+
   open = flown.map(it => model_belt(season, it))
   expect lines(timetable.periods, it => "{it.flight} {it.opens.minutes} {it.closes.minutes}")
     == open.map(it => line(time.date(it.opens), it.flight, it.opens, it.closes)).sorted()
@@ -114,30 +130,34 @@ fn expect_timetable(season: Season, flown: [Flown]) {
   ) == pieces.sorted()
 }
 
+fn refusal(season: Season) -> Problem? {
+  _ = plan(season) catch Problem(problem) { return problem }
+  none
+}
+
 // Sends the draft's schedules and exceptions one at a time. One that's refused is then left out, so
 // that every draft ends with a timetable to compare.
 pub fn expect_model(draft: Season) {
   var season = Season { ..draft, schedules: [], exceptions: [] }, flown = List<Flown>()
+  var problems = List<Problem>()
   for schedule in draft.schedules {
     season.schedules.push(schedule)
-    if not receive(edit flown, :add(schedule)) {
-      expect plan(season) fails flights.Problem.flies_twice(_, _)
+    if receive(edit flown, :add(schedule)) is some(problem) {
+      expect refusal(season) == problem
+      problems.push(problem)
       season.schedules.pop()
     }
   }
 
   for exception in draft.exceptions {
     season.exceptions.push(exception)
-    if not receive(edit flown, exception) {
-      if exception is :add(_) {
-        expect plan(season) fails flights.Problem.flies_twice(_, _)
-      } else {
-        expect plan(season) fails flights.Problem.no_departure(_, _)
-      }
-
+    if receive(edit flown, exception) is some(problem) {
+      expect refusal(season) == problem
+      problems.push(problem)
       season.exceptions.pop()
     }
   }
 
+  expect refusal(draft) == problems.first()
   expect_timetable(season, flown)
 }
