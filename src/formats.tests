@@ -23,6 +23,35 @@ test "a timetable reads back as it's written" {
   expect json.decode_strict<Timetable>(json.encode(timetable)) == timetable
 }
 
+// Renaming a field would still read back, but would break other programs.
+test "a timetable's JSON keeps its names and layout" {
+  var season = json.decode_strict<Season>(summer)
+  season.schedules = [
+    Schedule {
+      flight: "EK1",
+      dates: dates("2027-06-01", "2027-06-02"),
+      kind: "wide",
+      departs: at("21:30"),
+    },
+  ]
+  season.exceptions = []
+
+  both_days = `"dates":{"from":"2027-06-01","to":"2027-06-02","days":".23...."}`
+  expect json.encode(plan(season))
+    == [
+      `{"periods":[{`,
+      both_days,
+      `,"value":{"flight":"EK1","opens":"22:30","closes":"01:00+1"}}],`,
+      `"pieces":[{`,
+      both_days,
+      `,"value":{"shift":"night","flight":"EK1","opens":"22:30","closes":"01:00+1"}}],`,
+      `"peaks":[{"shift":"day","belts":0,"by_date":[]},`,
+      `{"shift":"night","belts":1,"by_date":[{`,
+      both_days,
+      `,"value":1}]}]}`,
+    ].join("")
+}
+
 // Returns the error for the example with one mistake in it.
 fn error_for(right: Str, wrong: Str) -> Text {
   _ = json.decode_strict<Season>(summer.replace(right, wrong)) catch e { return "{e}" }

@@ -1,5 +1,10 @@
 // These tests run the real main on a simulated machine.
 import server/scenarios { CommandResult, run_command, start_command }
+import ./belts { Opening }
+import ./repeats { Dated, Repeating, expand }
+import ./samples { at, dates, on }
+import ./seasons { valid_season }
+import ./shifts { Piece }
 import ./timetable { Timetable }
 
 const summer: Str = embed "../examples/summer.json"
@@ -36,6 +41,62 @@ test "--format json has the library's timetable" with scenarios {
     printed = run_command("summer.json --format json").stdout
     expect json.decode_strict<Timetable>(printed) == timetable.plan(json.decode<Season>(summer))
   })
+}
+
+// Returns the cells of each table's rows, without its title and headings.
+fn read_tables(printed: Str) -> List<List<List<Text>>> {
+  printed.split_text("\n\n")
+    .map(section => section.lines()[2..].map(row => row.words().map(cell => "{cell}")))
+}
+
+// Expects a table to hold just these patterns, whether it has a row for each or for each date.
+fn expect_rows<T: Key + Copy>(
+  patterns: [Repeating<T>],
+  by_pattern: [List<Text>],
+  by_date: [List<Text>],
+  parse: fn([Text]) -> T,
+) {
+  expect by_pattern.map(row => Repeating {
+    dates: dates(row[0], row[1], row[2]),
+    value: parse(row[3..]),
+  }) == patterns
+
+  expect by_date.map(row => Dated { day: on(row[0]), value: parse(row[1..]) })
+    == expand(patterns).sorted_by(it => it.day)
+}
+
+test "each format reads back as the timetable of the season that was sent" (seed: Int) {
+  season = valid_season(seed)
+  planned = timetable.plan(season)
+  input = json.encode(season)
+  expect json.decode_strict<Timetable>(render(input, :json)) == planned
+
+  by_pattern = read_tables(render(input, :patterns))
+  by_date = read_tables(render(input, :dates))
+  expect by_pattern.size == 4 and by_date.size == 4
+  expect_rows(planned.periods, by_pattern[0], by_date[0], cells => Opening {
+    flight: cells[0],
+    opens: at(cells[1]),
+    closes: at(cells[2]),
+  })
+
+  expect_rows(planned.pieces, by_pattern[1], by_date[1], cells => Piece {
+    shift: cells[0],
+    flight: cells[1],
+    opens: at(cells[2]),
+    closes: at(cells[3]),
+  })
+
+  daily_peaks = planned.peaks.flat_map(peak => peak.by_date.map(it => Repeating {
+    dates: it.dates,
+    value: "{peak.shift} {it.value}",
+  }))
+
+  expect_rows(daily_peaks, by_pattern[2], by_date[2], cells => cells.join(" "))
+
+  expect by_pattern[3].map(cells => cells.join(" "))
+    == planned.peaks.map(peak => "{peak.shift} {peak.belts}")
+  expect by_date[3] == by_pattern[3]
 }
 
 fn refusal(message: Str) -> CommandResult {

@@ -3,7 +3,7 @@ import random { Rng }
 import time
 import ./belts { Kind }
 import ./calendar { Day, Pattern, Time, Weekdays }
-import ./flights { Cancellation, Change, Exception, Schedule }
+import ./flights { Cancellation, Change, Exception, Flights, Schedule }
 import ./model { expect_model }
 import ./samples { on }
 import ./shifts { Shift }
@@ -178,4 +178,19 @@ test "a 31-week season, with times to the minute, matches the model's" (seed: In
   // The second runs over a new year and a leap day, and the third over day 0.
   first = ["2027-03-28", "2027-10-31", "1969-10-26"][seed.floor_mod(3)]
   expect_model(full_season(on(first), seed))
+}
+
+// A full-length season, without the parts that the command would refuse.
+pub fn valid_season(seed: Int) -> Season {
+  var season = full_season(on("2027-10-31"), seed), accepted = Flights([], [])
+  season.schedules.retain(schedule => apply_if_valid(edit accepted, :add(schedule)))
+  season.exceptions.retain(exception => apply_if_valid(edit accepted, exception))
+  season.peak_dates.retain(dates => not dates.is_empty())
+  season
+}
+
+fn apply_if_valid(edit accepted: Flights, exception: Exception) -> Bool {
+  if exception is :add(schedule) and schedule.dates.is_empty() { return false }
+  accepted.apply(exception) catch _ { return false }
+  true
 }

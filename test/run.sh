@@ -44,3 +44,10 @@ check "minutes after cutting" "$(totals 2 dates | cut -d ' ' -f 2)" 63900000
 "$PROGRAM" year.json > patterns
 rows=$(totals 1 patterns | cut -d ' ' -f 1)
 [ "$rows" -le 31000 ] || { echo "expected at most 31000 patterns, but got $rows"; exit 1; }
+
+# A timetable that was cut short mustn't look like a success.
+if [ -w /dev/full ]; then
+  status=0
+  "$PROGRAM" year.json > /dev/full 2> errors || status=$?
+  check "exit code on a full disk" "$status" 3
+fi
