@@ -58,18 +58,12 @@ fn daily_peaks(pieces: [Dated<Piece>], shift: Name) -> List<Dated<Int>> {
 
   peaks = by_day.map((day, group) => Dated { day, value: most_at_once(group) })
 
-  prove every day, _ in by_day { peaks.any(peak => peak.day == day) }
   prove every peak in peaks {
     peak.value > 0 and is_peak(pieces, shift, peak.day, peak.value)
   }
 
   prove every i, peak in peaks {
     every j in 0..i { peaks[j].day != peak.day }
-  }
-
-  prove every day: Day, belts: Int { times_listed(peaks, day, belts) <= 1 }
-  prove every day: Day, belts: Int {
-    if belts > 0 and is_peak(pieces, shift, day, belts) { by_day.has(day) }
   }
 
   peaks

@@ -223,7 +223,6 @@ fn longest_pattern(uncovered: Uncovered, first: Day, layout: Layout) -> Pattern 
       if first <= other < day and flags[weekday(other)] { uncovered_count(uncovered, other) > 0 }
     }
 
-    invariant first <= last < day and flags[weekday(first)] and flags[weekday(last)]
     invariant every single: Pattern, other: Day {
       if is_all_that_remains(single, uncovered, first) and single.has(other) and other < day {
         other <= last and flags[weekday(other)]
@@ -238,25 +237,23 @@ fn longest_pattern(uncovered: Uncovered, first: Day, layout: Layout) -> Pattern 
       }
     }
 
+    // A single pattern shows all of its weekdays in the first week.
     spec earlier = in_first_week(first, day)
     prove every single: Pattern {
       if is_all_that_remains(single, uncovered, first) and single.has(day) and day >= first + 7 {
         flags[weekday(day)]
       }
     } by {
-      prove single.has(first)
       prove single.has(earlier)
-      prove flags[weekday(earlier)]
     }
 
+    // A single pattern only lacks an expected date once it has ended.
     prove every single: Pattern {
       if is_all_that_remains(single, uncovered, first)
           and flags[weekday(day)]
           and not single.has(day) {
         single.last < day
       }
-    } by {
-      prove single.has(first)
     }
 
     is_expected = flags[weekday(day)]

@@ -85,11 +85,11 @@ fn Roster.duty_at(self, now: Minute) -> Duty {
   started_on = (now - current.starts.minutes).floor_div(minutes_per_day)
   ends = now - next.minutes_since_start(now) + minutes_per_day
 
-  prove start(current, started_on) <= now
   prove every other in @shifts {
     every day: Day { not (start(current, started_on) < start(other, day) < ends) }
   }
 
+  // No other shift started in the same minute.
   prove every other in @shifts {
     every day: Day {
       if start(other, day) == start(current, started_on) {
@@ -243,6 +243,15 @@ fn Roster.cut_period(self, period: Period) -> List<Dated<Piece>> {
       closes: Time { minutes: closes - midnight },
     }
 
+    // The shift isn't on duty in the rest of the period.
+    prove every minute in period.opens..opens {
+      not is_on_duty(self, piece.shift, shift_day, minute)
+    }
+
+    prove every minute in closes..period.closes {
+      not is_on_duty(self, piece.shift, shift_day, minute)
+    }
+
     prove is_piece_of(self, period, shift_day, piece)
     prove every day: Day, other: Piece {
       if is_piece_of(self, period, day, other)
@@ -273,9 +282,4 @@ proof fn pieces_match(
 
   claim is_on_duty(roster, other.shift, other_day, other_day * 24 * 60 + other.opens.minutes)
   claim if day == other_day and piece.shift == other.shift { piece == other }
-
-  prove is_on_duty(roster, other.shift, other_day, other_day * 24 * 60 + other.opens.minutes)
-  prove is_on_duty(roster, other.shift, other_day, other_day * 24 * 60 + other.closes.minutes - 1)
-  prove is_on_duty(roster, piece.shift, day, day * 24 * 60 + piece.opens.minutes)
-  prove is_on_duty(roster, piece.shift, day, day * 24 * 60 + piece.closes.minutes - 1)
 }

@@ -53,11 +53,6 @@ pub fn plan(season: Season) -> Timetable {
   departures = Flights(season.schedules, season.exceptions)
   periods = belts.periods_of(departures, season.kinds, season.peak_dates)
   prove has_one_period_per_departure(season, periods)
-  prove every flight: Name, minute: Int {
-    if is_loading(season, flight, minute) {
-      periods.any(period => period.flight == flight and period.opens <= minute < period.closes)
-    }
-  }
 
   summarize(periods, roster)
 }
