@@ -180,6 +180,10 @@ fn cover(days: [Day], layout: Layout) -> List<Pattern> {
 }
 
 fn mark_covered(edit uncovered: Uncovered, pattern: Pattern) {
+  proved require every day: Day {
+    if pattern.has(day) { uncovered.has(day) }
+  }
+
   claim every day: Day {
     uncovered_count(uncovered, day) == uncovered_count(old uncovered, day) - Int(pattern.has(day))
   }
@@ -191,6 +195,11 @@ fn mark_covered(edit uncovered: Uncovered, pattern: Pattern) {
         == uncovered_count(old uncovered, day) - days[..done].count_of(day)
     }
 
+    invariant every day: Day {
+      if pattern.has(day) { uncovered.has(day) }
+    }
+
+    prove pattern.has(next) and uncovered.has(next)
     uncovered[next] -= 1
   }
 }

@@ -150,6 +150,7 @@ pub spec fn covers(piece: Piece, day: Day, flight: Name, minute: Int) -> Bool {
 }
 
 pub fn Roster.cut(self, periods: [Period]) -> List<Dated<Piece>> {
+  claim every piece in result { @shifts.any(shift => shift.name == piece.value.shift) }
   claim piece_minutes(result) == periods.sum(period => period.closes - period.opens)
 
   // At every minute, the shift on duty has all the belts that are open, and no other shift has any.
@@ -203,6 +204,7 @@ pub fn Roster.cut(self, periods: [Period]) -> List<Dated<Piece>> {
 }
 
 fn Roster.cut_period(self, period: Period) -> List<Dated<Piece>> {
+  claim every piece in result { @shifts.any(shift => shift.name == piece.value.shift) }
   claim every piece in result { piece.value.flight == period.flight }
   claim every flight: Name {
     result.filter(piece => piece.value.flight == flight)

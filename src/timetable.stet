@@ -28,6 +28,8 @@ pub data Timetable is Json {
 }
 
 pub fn plan(season: Season) -> Timetable {
+  claim never panics
+  claim terminates
   claim succeeds == can_be_planned(season)
   claim if succeeds {
     any periods: List<Period>, roster: Roster {
@@ -80,10 +82,16 @@ fn summarize(periods: [Period], roster: Roster) -> Timetable {
   }
 
   starts = Map.of_pairs(roster.shifts.map(shift => (shift.name, shift.starts.minutes)))
+  prove every piece in pieces { starts.has(piece.value.shift) }
+  piece_patterns = fold(pieces)
+  prove every it in piece_patterns { times_listed(pieces, it.dates.first, it.value) > 0 }
+  prove every it in piece_patterns { starts.has(it.value.shift) }
+
   timetable = Timetable {
     periods: fold(periods.map(period => period.dated()))
       .sorted_by(it => (it.value.flight[..], it.dates.first, it.value.opens.minutes)),
-    pieces: fold(pieces).sorted_by(it => {
+    pieces: piece_patterns.sorted_by(it => {
+      prove starts.has(it.value.shift)
       shift_start = starts.get(it.value.shift) else panic("a piece's shift is on the roster")
       (shift_start, it.value.flight[..], it.dates.first, it.value.opens.minutes)
     }),
