@@ -227,6 +227,7 @@ fn Roster.cut_period(self, period: Period) -> List<Dated<Piece>> {
 
   var pieces = List<Dated<Piece>>(), opens = period.opens
   while opens < period.closes {
+    // Each piece after the first begins at a change of shift.
     invariant opens == period.opens or opens == period.closes or is_handover(self, opens)
     invariant every day: Day, listed: Piece {
       times_listed(pieces, day, listed) == Int(
@@ -245,11 +246,12 @@ fn Roster.cut_period(self, period: Period) -> List<Dated<Piece>> {
       closes: Time { minutes: closes - midnight },
     }
 
-    // The shift isn't on duty in the rest of the period.
+    // The shift isn't on duty earlier in the period.
     prove every minute in period.opens..opens {
       not is_on_duty(self, piece.shift, shift_day, minute)
     }
 
+    // Nor is it on duty later.
     prove every minute in closes..period.closes {
       not is_on_duty(self, piece.shift, shift_day, minute)
     }
