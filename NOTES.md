@@ -15,12 +15,13 @@ SPEC.md is silent on these, so each has an answer that the owner may want to cha
 
 ## Rules that must always hold
 
-1. Expanding the patterns gives back exactly the dated belt periods: none lost, added or doubled.
+1. Expanding the patterns gives back exactly the dated belt periods, one for each departure: none
+   lost, added or doubled.
 2. A belt opens and closes at the right local time before its flight, earlier on a peak date. If
    that moves it across midnight, its weekdays and its date range move with it.
-3. An exception changes only the flight and the dates that it names.
-4. Cutting at shifts neither loses nor adds a belt minute, and gives each minute to the shift that's
-   on duty.
+3. An exception changes only the flight and the dates that it names. Exceptions apply in order.
+4. Cutting at shifts neither loses nor adds a belt minute for any flight, and gives each minute to
+   the shift that's on duty.
 5. No shift ever needs more belts than its peak, and at some minute it needs that many.
 
 ## Other rules
@@ -29,13 +30,14 @@ SPEC.md is silent on these, so each has an answer that the owner may want to cha
 - `23:30+1` is the next day, but `23:30+01` is refused, since that's how a time zone is written.
 - A flight has at most one departure for each UTC date. A second is refused, since an exception
   couldn't say which it means, so give it another name, such as EK201Z.
-- Names are compared exactly, so EK1 isn't EK001. One that begins or ends with a space is refused.
+- Names are compared exactly, so EK1 isn't EK001. One that begins or ends with a space is refused,
+  even if it's a no-break space.
 - A season with any mistake is refused whole, with the first mistake found. That includes an unknown
   JSON field, a set of dates with no date in it, a departure whose kind has no belt times, two kinds
   with one name, and two shifts with one name or one start.
 - A belt is open for at least a minute, and a peak date never makes it open later.
 - A `change` never adds a departure. It and `cancel` pass over named dates that have none, as long
-  as one has.
+  as one has. A `change` with neither `departs` nor `kind` changes nothing.
 - Midnight doesn't cut a period. Only a change of shift does.
 - A pattern's range begins and ends on dates that it includes. Two patterns for the same period have
   overlapping ranges only if that saves a pattern, or if the period occurs twice on one date.
