@@ -29,6 +29,10 @@ test "weekdays may leave out the dots, but have no day 0 or 8" {
   expect Weekdays.read(each("0", "8", "Mon")) is none
 }
 
+test "a row of ticks, or a range, isn't taken for fewer weekdays" {
+  expect Weekdays.read(each("1111111", "1.1.1..", "..1....", "1..5")) is none
+}
+
 test "a day's weekday is the calendar's" (day: Day) {
   expect weekday(day) + 1 == date(day).weekday()
 }
