@@ -33,6 +33,33 @@ test "a row of ticks, or a range, isn't taken for fewer weekdays" {
   expect Weekdays.read(each("1111111", "1.1.1..", "..1....", "1..5")) is none
 }
 
+// Writes a character for each day of the week: its mark if it's included, and otherwise the gap.
+fn spell(days: Weekdays, marks: Str, gap: Str) -> Text {
+  List.filled_by(7, i => if days.flags[i] { "{Char(marks[i])}" } else { "{gap}" }).join("")
+}
+
+test "weekdays in any notation are read as they were meant, or refused" {
+  bits = each(1..128)
+  var meant = every_weekday
+  for i in 0..7 { meant.flags[i] = (bits >> i) & 1 == 1 }
+
+  for gap in [".", " ", ""] { expect Weekdays.read(spell(meant, "1234567", gap)) == meant }
+
+  for gap in [".", " ", "0", "-"] {
+    for marks in ["1111111", "XXXXXXX", "MTWTFSS"] {
+      expect (Weekdays.read(spell(meant, marks, gap)) else meant) == meant
+    }
+  }
+
+  digits = spell(meant, "1234567", "")
+  if "1234567".contains(digits) {
+    for through in ["..", "...", " .. ", "-"] {
+      range = "{digits.first_bytes(1)}{through}{digits.last_bytes(1)}"
+      expect (Weekdays.read(range) else meant) == meant
+    }
+  }
+}
+
 test "a day's weekday is the calendar's" (day: Day) {
   expect weekday(day) + 1 == date(day).weekday()
 }
