@@ -28,6 +28,8 @@ SPEC.md is silent on these, so each has an answer that the owner may want to cha
 
 - Local time is UTC+4 all year.
 - `23:30+1` is the next day, but `23:30+01` is refused, since that's how a time zone is written.
+- Weekdays are a list, as in `137`, or all seven places, as in `1.3...7`, with dots or spaces for the
+  gaps. Ticks, as in `1111111` or `..1....`, and ranges, as in `1..5`, are refused.
 - A flight has at most one departure for each UTC date. A second is refused, since an exception
   couldn't say which it means, so give it another name, such as EK201Z.
 - Names are compared exactly, so EK1 isn't EK001. One that begins or ends with a space is refused,

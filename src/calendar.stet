@@ -89,19 +89,23 @@ pub Weekdays is Shown {
 }
 
 pub Weekdays is FromText {
-  misfit = "must list weekdays from 1 for Monday to 7 for Sunday, as in 1.3...7"
+  misfit = "must list weekdays from 1 for Monday to 7 for Sunday, as in 137 or 1.3...7"
 
+  // Ticks, as in 1111111 or ..1...., and ranges, as in 1..5, would be read as the wrong days. So no
+  // day may be repeated, and a week that's laid out in places needs each day in its own.
   fn read(text: Str) -> Weekdays? {
     var flags = [false; 7]
     for byte in text.bytes {
       match byte {
-        '1'..='7' => flags[byte - '1'] = true
+        '1'..='7' if not flags[byte - '1'] => flags[byte - '1'] = true
         '.' | ' ' => {}
         else => return none
       }
     }
 
-    Weekdays { flags }
+    days = Weekdays { flags }
+    has_places = text.has('.') or text.starts_with(" ")
+    if has_places and text.replace(" ", ".") != "{days}" { none } else { days }
   }
 }
 
