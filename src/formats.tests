@@ -90,3 +90,8 @@ test "a name can't begin or end with a space of any kind" {
     == `"schedules[0].flight": can't be blank, or begin or end with a space`
   expect error_for("EK201", "EK 201") == "accepted"
 }
+
+test "an invisible character can't make a second flight that looks like the first" {
+  twin = each(`\u200fEK201`, `EK201\u200b`, `EK\u00ad201`, `EK201 \u200e`)
+  expect error_for(`FZ015", "kind`, "{twin}\", \"kind").starts_with(`"schedules[1].flight": `)
+}
