@@ -69,3 +69,17 @@ test "an exception that matches no departure is refused" {
   exception = each(cancel(flight, named), :change(Change { flight, dates: named, kind: "narrow" }))
   expect Flights([london()], [exception]) fails Problem.no_departure(flight, named)
 }
+
+test "every character that a name may hold is printed, and can be seen" {
+  for code in 0..=0x10ffff {
+    char = Char.of(u32(code)) else continue
+    name = Name.of("EK{char}1") else continue
+    expect unicode.format_table([[name]], []) == "{name}\n"
+    expect unicode.name_key(name) != unicode.name_key("EK1")
+    expect char == ' ' or unicode.name_key(name) != unicode.name_key("EK 1")
+  }
+}
+
+test "a name may be in any script, with accents, punctuation and spaces" {
+  expect Name.of(each("EK 201/A", "A380-800", "équipe", "وردية الليل", "صَبَاح", "रात")) is not none
+}
