@@ -32,8 +32,9 @@ SPEC.md is silent on these, so each has an answer that the owner may want to cha
   gaps. Ticks, as in `1111111` or `..1....`, and ranges, as in `1..5`, are refused.
 - A flight has at most one departure for each UTC date. A second is refused, since an exception
   couldn't say which it means, so give it another name, such as EK201Z.
-- Names are compared exactly, so EK1 isn't EK001. One that begins or ends with a space is refused,
-  even if it's a no-break space.
+- Names are compared exactly, so EK1 isn't EK001, nor the same letters in another alphabet. One that
+  begins or ends with a space is refused. So is one with a control character, a no-break space or an
+  invisible character, such as a direction mark or a joiner, anywhere in it.
 - A season with any mistake is refused whole, with the first mistake found. That includes an unknown
   JSON field, a set of dates with no date in it, a departure whose kind has no belt times, two kinds
   with one name, and two shifts with one name or one start.

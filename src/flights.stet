@@ -3,10 +3,16 @@ import json { Json }
 import unicode
 import ./calendar { Day, Pattern, Time, date, minutes_per_day }
 
-// Names are compared exactly, so a stray space would make a second flight that looks like the
-// first.
+// Names are compared exactly, so a stray space or an invisible character would make a second flight
+// that looks like the first.
 pub type Name = Text
-  where not it.is_empty() and it == unicode.trim(it), "can't be blank, or begin or end with a space"
+  where not it.is_empty() and it == unicode.trim(it),
+    "can't be blank, or begin or end with a space",
+    is_visible(it), "can't have an invisible character, or any space but the ordinary one"
+
+fn is_visible(text: Str) -> Bool {
+  text.chars.all(char => unicode.is_printable(char) and not unicode.is_default_ignorable(char))
+}
 
 // A delay may cross midnight and keep its date. A larger suffix, as in 21:30+4, is most likely
 // meant as a time zone.
