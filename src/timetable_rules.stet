@@ -2,7 +2,8 @@
 part of timetable
 
 spec fn can_be_planned(season: Season) -> Bool {
-  shifts.is_roster(season.shifts)
+  has_no_empty_dates(season)
+    and shifts.is_roster(season.shifts)
     and flights.is_consistent(season.schedules, season.exceptions)
     and belts.has_distinct_names(season.kinds)
     and every flight: Name, day: Day {
@@ -10,6 +11,19 @@ spec fn can_be_planned(season: Season) -> Bool {
         belts.can_be_served(day, departure, season.kinds, season.peak_dates)
       }
     }
+}
+
+// Each schedule, exception and set of peak dates names at least one date.
+spec fn has_no_empty_dates(season: Season) -> Bool {
+  (every schedule in season.schedules { has_a_date(schedule.dates) })
+    and (every dates in season.peak_dates { has_a_date(dates) })
+    and every exception in season.exceptions {
+      any flight: Name, day: Day { flights.names(exception, flight, day) }
+    }
+}
+
+spec fn has_a_date(dates: Pattern) -> Bool {
+  any day: Day { dates.has(day) }
 }
 
 spec fn has_one_period_per_departure(season: Season, periods: [Period]) -> Bool {
