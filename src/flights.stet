@@ -33,6 +33,14 @@ pub type Exception = cancel(Cancellation) | change(Change) | add(Schedule)
 
 pub Exception is Json { tag = :member("action") }
 
+pub fn Exception.dates(self) -> Pattern {
+  match self {
+    :cancel(cancellation) => cancellation.dates
+    :change(change) => change.dates
+    :add(schedule) => schedule.dates
+  }
+}
+
 pub type Problem = flies_twice(flight: Name, day: Day) | no_departure(flight: Name, dates: Pattern)
 
 pub Problem is Shown {

@@ -5,7 +5,7 @@ import ./calendar { Pattern }
 import ./flights { Exception, Problem }
 import ./repeats { Repeating }
 import ./shifts { Shift }
-import ./timetable { Season, Timetable, plan }
+import ./timetable { EmptyDates, Season, Timetable, plan }
 
 fn dates_of(pattern: Pattern) -> List<time.Date> {
   time.Date.from_day_number(pattern.first)
@@ -15,14 +15,17 @@ fn dates_of(pattern: Pattern) -> List<time.Date> {
 
 data Flown { flight: Text, date: time.Date, kind: Text, minutes: Int }
 
-// Returns the reason, and changes nothing, if the message should be refused.
-fn receive(edit flown: List<Flown>, message: Exception) -> Problem? {
-  (flight, pattern) = match message {
+fn subject(message: Exception) -> (Text, Pattern) {
+  match message {
     :add(schedule) => (schedule.flight, schedule.dates)
     :cancel(cancellation) => (cancellation.flight, cancellation.dates)
     :change(change) => (change.flight, change.dates)
   }
+}
 
+// Returns the reason, and changes nothing, if the message should be refused.
+fn receive(edit flown: List<Flown>, message: Exception) -> Problem? {
+  (flight, pattern) = subject(message)
   dates = Set.of(dates_of(pattern))
   first_flown =
     flown.filter(it => it.flight == flight and dates.has(it.date)).map(it => it.date).min()
@@ -137,7 +140,7 @@ fn refusal(season: Season) -> Problem? {
 
 // Sends the draft's schedules and exceptions one at a time. One that's refused is then left out, so
 // that every draft ends with a timetable to compare.
-pub fn expect_model(draft: Season) {
+fn expect_messages(draft: Season) {
   var season = Season { ..draft, schedules: [], exceptions: [] }, flown = List<Flown>()
   var problems = List<Problem>()
   for schedule in draft.schedules {
@@ -160,4 +163,21 @@ pub fn expect_model(draft: Season) {
 
   expect refusal(draft) == problems.first()
   expect_timetable(season, flown)
+}
+
+// Dates that include no date are refused before any other mistake, and are then left out too.
+pub fn expect_model(draft: Season) {
+  patterns = draft.schedules.map(it => it.dates)
+    + draft.exceptions.map(it => subject(it).1)
+    + draft.peak_dates
+  if patterns.first_where(it => dates_of(it).is_empty()) is some(empty) {
+    expect plan(draft) fails EmptyDates { dates: empty }
+  }
+
+  expect_messages(Season {
+    ..draft,
+    schedules: draft.schedules.filter(it => not dates_of(it.dates).is_empty()),
+    exceptions: draft.exceptions.filter(it => not dates_of(subject(it).1).is_empty()),
+    peak_dates: draft.peak_dates.filter(it => not dates_of(it).is_empty()),
+  })
 }

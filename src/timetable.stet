@@ -5,7 +5,7 @@ part timetable_rules
 
 import json { Json }
 import ./belts { Kind, Opening, Period }
-import ./calendar { Day, Pattern, all_days }
+import ./calendar { Day, Pattern, all_days, date }
 import ./flights { Exception, Flights, Name, Schedule, amended }
 import ./peaks { ShiftPeak, is_peak, peak_of }
 import ./repeats { Repeating, fold, is_compact, occurrences, times_listed }
@@ -25,6 +25,15 @@ pub data Timetable is Json {
   periods: List<Repeating<Opening>>,  // Whole periods, by flight and then by date.
   pieces: List<Repeating<Piece>>,     // Cut at shifts, by start of shift, flight and date.
   peaks: List<ShiftPeak>,             // One for each shift, in the season's order.
+}
+
+// A pattern with no date in it, such as one whose ends are swapped.
+pub data EmptyDates { dates: Pattern }
+
+pub EmptyDates is Shown {
+  fn text(self) -> Text {
+    "there's no date from {date(@dates.first)} to {date(@dates.last)} on days {@dates.weekdays}"
+  }
 }
 
 pub fn plan(season: Season) -> Timetable {
@@ -51,12 +60,28 @@ pub fn plan(season: Season) -> Timetable {
     }
   }
 
+  check_dates(season)
   roster = Roster(season.shifts)
   departures = Flights(season.schedules, season.exceptions)
   periods = belts.periods_of(departures, season.kinds, season.peak_dates)
   prove has_one_period_per_departure(season, periods)
 
   summarize(periods, roster)
+}
+
+// Reading JSON refuses these sooner, but a season may be built in code.
+fn check_dates(season: Season) {
+  claim succeeds == has_no_empty_dates(season)
+
+  for schedule in season.schedules { check_not_empty(schedule.dates) }
+  for exception in season.exceptions { check_not_empty(exception.dates()) }
+  for dates in season.peak_dates { check_not_empty(dates) }
+}
+
+fn check_not_empty(dates: Pattern) {
+  claim succeeds == has_a_date(dates)
+
+  if dates.is_empty() { fail EmptyDates { dates } }
 }
 
 fn summarize(periods: [Period], roster: Roster) -> Timetable {

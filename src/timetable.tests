@@ -71,15 +71,14 @@ test "a season with no flights has no periods" {
   expect timetable.peaks.map(peak => peak.belts) == [0, 0]
 }
 
-fn is_refused(season: Season) -> Bool {
-  _ = plan(season) catch _ { return true }
-  false
-}
-
 test "dates that include no date are refused in a season that's built in code" {
   nothing = each(dates("2027-06-30", "2027-06-01"), dates("2027-06-01", "2027-06-06", "1"))
   usual = season_of([flight(dates("2027-06-01", "2027-06-30"), at("08:00"))])
-  expect is_refused(season_of([flight(nothing, at("08:00"))]))
-  expect is_refused(Season { ..usual, exceptions: [:add(flight(nothing, at("08:00")))] })
-  expect is_refused(Season { ..usual, peak_dates: [nothing] })
+  season = each(
+    season_of([flight(nothing, at("08:00"))]),
+    Season { ..usual, exceptions: [:add(flight(nothing, at("08:00")))] },
+    Season { ..usual, peak_dates: [nothing] },
+  )
+
+  expect plan(season) fails EmptyDates { dates: nothing }
 }
