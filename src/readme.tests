@@ -1,12 +1,10 @@
-// The library example in README.md.
+// The library as README.md describes it. This file sees only what another project would.
+import belt_timetable { Season, date, expand, plan }
 import json
-import ./calendar
-import ./repeats
-import ./timetable
 
 fn openings(season_json: Str) -> List<Text> {
-  planned = timetable.plan(json.decode_strict<timetable.Season>(season_json))
-  repeats.expand(planned.periods).map(it => "{calendar.date(it.day)} {it.value.opens}")
+  planned = plan(json.decode_strict<Season>(season_json))
+  expand(planned.periods).map(it => "{date(it.day)} {it.value.opens}")
 }
 
 const summer: Str = embed "../examples/summer.json"
