@@ -1,6 +1,10 @@
 // The library as README.md describes it. This file sees only what another project would.
-import belt_timetable { Season, date, expand, plan }
+import belt_timetable {
+  BeltProblem, Cancellation, Change, EmptyDates, FlightProblem, Kind, Pattern, Schedule, Season,
+  Shift, ShiftProblem, Time, date, expand, plan,
+}
 import json
+import time
 
 fn openings(season_json: Str) -> List<Text> {
   planned = plan(json.decode_strict<Season>(season_json))
@@ -11,4 +15,43 @@ const summer: Str = embed "../examples/summer.json"
 
 test "the example lists each opening" {
   expect openings(summer)[..2] == ["2027-03-29 00:30", "2027-03-30 00:30"]
+}
+
+fn june(first: Int, last: Int) -> Pattern {
+  end_of_may = (time.Date.of(2027, 5, 31) else panic("that's a date")).day_number()
+  Pattern { first: end_of_may + first, last: end_of_may + last }
+}
+
+fn three_days() -> Season {
+  Season {
+    schedules: [
+      Schedule { flight: "EK1", dates: june(1, 3), kind: "wide", departs: Time { minutes: 480 } },
+    ],
+    exceptions: [
+      :cancel(Cancellation { flight: "EK1", dates: june(2, 2) }),
+      :change(Change { flight: "EK1", dates: june(3, 3), departs: Time { minutes: 540 } }),
+    ],
+    kinds: [Kind { name: "wide", opens_before: 180 }],
+    shifts: [Shift { name: "all", starts: Time { minutes: 0 } }],
+  }
+}
+
+test "a user can build a season in code, and read each part of its timetable" {
+  planned = plan(three_days())
+  expect expand(planned.periods).map(it => "{date(it.day)} {it.value.opens}")
+    == ["2027-06-01 09:00", "2027-06-03 10:00"]
+  expect expand(planned.pieces).map(it => "{it.value.shift} {it.value.closes}")
+    == ["all 12:00", "all 13:00"]
+  expect planned.peaks[0].by_date.map(it => "{it.dates.weekdays} {it.value}") == [".2.4... 1"]
+}
+
+test "a user can tell the refusals apart" {
+  season = three_days()
+  expect plan(Season { ..season, peak_dates: [june(2, 1)] }) fails EmptyDates { dates: june(2, 1) }
+  expect plan(Season { ..season, shifts: [] }) fails ShiftProblem.no_shifts
+  expect plan(Season { ..season, schedules: [] }) fails FlightProblem.no_departure(
+    "EK1",
+    june(2, 2),
+  )
+  expect plan(Season { ..season, kinds: [] }) fails BeltProblem.unknown_kind("EK1", "wide")
 }
