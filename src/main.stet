@@ -1,10 +1,10 @@
 // The command, which reads a season and prints its timetable.
+import belt_timetable { Season, plan }
 import cli
 import io
 import json
 import system
 import ./report
-import ./timetable { Season }
 
 type Format = patterns | dates | json
 
@@ -18,7 +18,7 @@ data Options {
 Options is cli.Cli { file as "FILE", format as "--format" }
 
 fn render(input: [u8], format: Format) -> Text {
-  planned = timetable.plan(json.decode_strict<Season>(input))
+  planned = plan(json.decode_strict<Season>(input))
   match format {
     :patterns => report.tables(planned, :patterns)
     :dates => report.tables(planned, :dates)
