@@ -6,12 +6,21 @@ SPEC.md is silent on these, so each has an answer that the owner may want to cha
 
 - **Which date makes a flight a peak flight?** The local date of its departure, since that's the
   date on the passenger's ticket. It isn't the UTC date, or the date on which the belt opens.
-- **Which date does an exception name?** The UTC date, like the schedule that it follows.
+- **Which date does an exception name?** The UTC date, like the schedule that it follows. A departure
+  at `00:15+1` is named by the date that it's listed under, and not the one on which it leaves.
 - **What if an exception matches no departure?** The season is refused. It's most likely a local
   date or a misspelled flight, and skipping it would leave the belts wrong with no warning.
 - **Can flights share a belt?** No. Each departure has one belt to itself, and a belt is free for
   another flight in the minute that it closes.
 - **Is a shift's peak for one date or for the season?** Both are given.
+- **What do dates with no end mean?** One date, even with `"to": null` or several weekdays. If an
+  airline means "until further notice", the rest get no belt. Those two forms could be refused.
+- **How long may a season be?** There's no limit, so one daily flight that ends on 9999-12-31 takes
+  about 900 MB, and several can use up the memory. A longest season would let that be refused.
+- **Is a `change` with neither `departs` nor `kind` a mistake?** It's accepted, and changes nothing.
+  It could be refused, like an exception that matches nothing.
+- **Do the patterns have to be the fewest possible?** No. Two schedules for one flight, on different
+  weekdays and with overlapping ranges, can come back as three patterns, with the right dates.
 
 ## Rules that must always hold
 
@@ -40,7 +49,7 @@ SPEC.md is silent on these, so each has an answer that the owner may want to cha
   with one name, and two shifts with one name or one start.
 - A belt is open for at least a minute, and a peak date never makes it open later.
 - A `change` never adds a departure. It and `cancel` pass over named dates that have none, as long
-  as one has. A `change` with neither `departs` nor `kind` changes nothing.
+  as one has.
 - Midnight doesn't cut a period. Only a change of shift does.
 - A pattern's range begins and ends on dates that it includes. Two patterns for the same period have
   overlapping ranges only if that saves a pattern, or if the period occurs twice on one date.
