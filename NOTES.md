@@ -2,25 +2,7 @@
 
 ## Open questions
 
-SPEC.md is silent on these, so each has an answer that the owner may want to change.
-
-- **Which date makes a flight a peak flight?** The local date of its departure, since that's the
-  date on the passenger's ticket. It isn't the UTC date, or the date on which the belt opens.
-- **Which date does an exception name?** The UTC date, like the schedule that it follows. A departure
-  at `00:15+1` is named by the date that it's listed under, and not the one on which it leaves.
-- **What if an exception matches no departure?** The season is refused. It's most likely a local
-  date or a misspelled flight, and skipping it would leave the belts wrong with no warning.
-- **Can flights share a belt?** No. Each departure has one belt to itself, and a belt is free for
-  another flight in the minute that it closes.
-- **Is a shift's peak for one date or for the season?** Both are given.
-- **What do dates with no end mean?** One date, even with `"to": null` or several weekdays. If an
-  airline means "until further notice", the rest get no belt. Those two forms could be refused.
-- **How long may a season be?** There's no limit, so one daily flight that ends on 9999-12-31 takes
-  about 900 MB, and several can use up the memory. A longest season would let that be refused.
-- **Is a `change` with neither `departs` nor `kind` a mistake?** It's accepted, and changes nothing.
-  It could be refused, like an exception that matches nothing.
-- **Do the patterns have to be the fewest possible?** No. Two schedules for one flight, on different
-  weekdays and with overlapping ranges, can come back as three patterns, with the right dates.
+None.
 
 ## Rules that must always hold
 
@@ -32,10 +14,27 @@ SPEC.md is silent on these, so each has an answer that the owner may want to cha
 4. Cutting at shifts neither loses nor adds a belt minute for any flight, and gives each minute to
    the shift that's on duty.
 5. No shift ever needs more belts than its peak, and at some minute it needs that many.
+6. A season with any of these slips is refused at once, and is never planned in part. All but the
+   first apply to a season built in code too.
+   - Dates with `"to": null`, or with `days` and no `to`, even for one weekday.
+   - A schedule or an `add` that spans more than 731 dates, counting both ends, whatever its weekdays
+     and whatever is canceled later.
+   - An `opens_before` or a `peak_opens_before` of more than 2880 minutes, even in an unused kind.
+   - A `change` with neither `departs` nor `kind`. A null counts as left out.
 
 ## Other rules
 
 - Local time is UTC+4 all year.
+- A peak flight goes by the local date of its departure, and not by the UTC date or the date on which
+  its belt opens.
+- An exception names the UTC date that the departure is listed under, even for one at `00:15+1`. An
+  exception that matches no departure is refused.
+- Each departure has a belt to itself, which is free again in the minute that it closes.
+- A shift's peaks are given both by date and for the season.
+- Patterns need not be the fewest possible. Two schedules for one flight can come back as three.
+- The limit of 731 dates is on each range, and not on the season. A `cancel`, a `change` and peak
+  dates may be of any length, and take no longer for it.
+- A `change` may give the time or the kind that the departure already has.
 - `23:30+1` is the next day, but `23:30+01` is refused, since that's how a time zone is written.
 - Weekdays are a list, as in `137`, or all seven places, as in `1.3...7`, with dots or spaces for the
   gaps. Ticks, as in `1111111` or `..1....`, and ranges, as in `1..5`, are refused.
