@@ -154,10 +154,13 @@ pub fn Pattern.days(self) -> List<Day> {
   days
 }
 
-// A pattern as JSON has it. Without `to`, it's a single date.
-pub data WrittenPattern { from: time.Date, to: time.Date?, days: Weekdays = every_weekday }
+// A pattern as JSON has it. `from` alone is a single date. A null `to`, which is read as
+// `some(none)`, or `days` with no `to`, most likely means "until further notice".
+pub data WrittenPattern { from: time.Date, to: time.Date??, days: Weekdays? = none }
+  where to is some(some(_)) or (to is none and days is none),
+    "needs a `to` date, unless it has only `from`"
 
-pub WrittenPattern is Json
+pub WrittenPattern is Json { null_is_none = false }
 
 pub Pattern is StandIn {
   rejection = "must include at least one date"
@@ -169,8 +172,8 @@ pub Pattern is StandIn {
   fn from_stand_in(take written: WrittenPattern) -> Pattern? {
     pattern = Pattern {
       first: written.from.day_number(),
-      last: (written.to else written.from).day_number(),
-      weekdays: written.days,
+      last: (if written.to is some(some(to)) { to } else { written.from }).day_number(),
+      weekdays: written.days else every_weekday,
     }
 
     if pattern.is_empty() { none } else { pattern }

@@ -1,0 +1,84 @@
+// Slips that would leave the belts wrong or give no answer, and the nearest seasons that are right.
+import belt_timetable { Season, Timetable, date, plan }
+import json
+
+const summer = `{"from": "2027-03-28", "to": "2027-10-30"}`
+const wide = `{"name": "wide", "opens_before": 180, "peak_opens_before": 240}`
+
+fn schedule(dates: Str) -> Text {
+  "\{\"flight\": \"EK1\", \"kind\": \"wide\", \"departs\": \"08:00\", \"dates\": {dates}}"
+}
+
+// `rest` has any further members, each after a comma.
+fn exception(action: Str, flight: Str, dates: Str, rest: Str = "") -> Text {
+  "\{\"action\": \"{action}\", \"flight\": \"{flight}\", \"dates\": {dates}{rest}}"
+}
+
+fn cancel(dates: Str) -> Text { exception("cancel", "EK1", dates) }
+
+fn change(dates: Str, rest: Str) -> Text { exception("change", "EK1", dates, rest) }
+
+fn add(dates: Str) -> Text {
+  exception("add", "EK2", dates, `, "kind": "wide", "departs": "08:00"`)
+}
+
+// EK1 has a schedule for each of `flown`. By default, its belt is open from 09:00 to 12:00.
+fn planned(
+  flown: [Str] = [summer],
+  exceptions: Str = "",
+  kinds: Str = wide,
+  peak_dates: Str = "",
+) -> Timetable {
+  plan(json.decode_strict<Season>("""
+    \{"schedules": [{flown.map(dates => schedule(dates)).join(",")}],
+     "exceptions": [{exceptions}],
+     "kinds": [{kinds}],
+     "peak_dates": [{peak_dates}],
+     "shifts": [\{"name": "day", "starts": "06:00"}]}
+    """))
+}
+
+fn periods(timetable: Timetable) -> List<Text> {
+  timetable.periods.map(it => {
+    dates = "{date(it.dates.first)} {date(it.dates.last)} {it.dates.weekdays}"
+    "{dates} {it.value.opens} {it.value.closes}"
+  })
+}
+
+fn refusal<E: Shown>(attempt: fn() -> Timetable fails E) -> Text {
+  _ = attempt() catch e { return "{e}" }
+  "accepted"
+}
+
+test "dates with no end are refused, wherever they are" {
+  dates = each(
+    `{"from": "2027-03-29", "days": "135"}`,
+    `{"from": "2027-03-29", "days": "1"}`,
+    `{"from": "2027-03-29", "days": "2"}`,
+    `{"from": "2027-03-29", "days": "1234567"}`,
+    `{"from": "2027-03-29", "to": null}`,
+    `{"from": "2027-03-29", "to": null, "days": "1"}`,
+  )
+
+  why = "needs a `to` date, unless it has only `from`"
+  expect refusal(() => planned([dates])) == "\"schedules[0].dates\": {why}"
+  expect refusal(() => planned(peak_dates: dates)) == "\"peak_dates[0]\": {why}"
+  for sent in [cancel(dates), change(dates, `, "departs": "09:00"`), add(dates)] {
+    expect refusal(() => planned(exceptions: sent)) == "\"exceptions[0].dates\": {why}"
+  }
+}
+
+test "one date is `from` alone, or a range that ends where it begins" {
+  dates =
+    each(`{"from": "2027-03-29"}`, `{"from": "2027-03-29", "to": "2027-03-29", "days": "135"}`)
+  expect periods(planned([dates])) == ["2027-03-29 2027-03-29 1...... 09:00 12:00"]
+}
+
+test "null weekdays aren't taken for every day" {
+  dates = each(
+    `{"from": "2027-03-29", "days": null}`,
+    `{"from": "2027-03-29", "to": "2027-04-29", "days": null}`,
+  )
+
+  expect refusal(() => planned([dates])) == `"schedules[0].dates.days": is null`
+}
