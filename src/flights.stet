@@ -41,7 +41,13 @@ pub fn Exception.dates(self) -> Pattern {
   }
 }
 
-pub type Problem = flies_twice(flight: Name, day: Day) | no_departure(flight: Name, dates: Pattern)
+// Two years with a leap day. A longer range is most likely a mistyped year.
+const max_schedule_dates = 731
+
+pub type Problem =
+  | flies_twice(flight: Name, day: Day)
+  | no_departure(flight: Name, dates: Pattern)
+  | range_too_long(flight: Name, dates: Pattern)
 
 pub Problem is Shown {
   fn text(self) -> Text {
@@ -50,7 +56,24 @@ pub Problem is Shown {
       :no_departure(flight, dates) =>
         "an exception names {flight} from {date(dates.first)} to {date(dates.last)} (UTC) on days "
           + "{dates.weekdays}, but it has no departure then"
+      :range_too_long(flight, dates) =>
+        "{flight} is scheduled from {date(dates.first)} to {date(dates.last)} (UTC), but a range "
+          + "may span at most {max_schedule_dates} dates"
     }
+  }
+}
+
+// Refuses the slips that show in a schedule or an exception alone, without expanding any dates.
+pub fn check_each(schedules: [Schedule], exceptions: [Exception]) {
+  for schedule in schedules { check_range(schedule) }
+  for exception in exceptions {
+    if exception is :add(schedule) { check_range(schedule) }
+  }
+}
+
+fn check_range(schedule: Schedule) {
+  if schedule.dates.last - schedule.dates.first + 1 > max_schedule_dates {
+    fail Problem.range_too_long(schedule.flight, schedule.dates)
   }
 }
 

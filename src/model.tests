@@ -165,6 +165,27 @@ fn expect_messages(draft: Season) {
   expect_timetable(season, flown)
 }
 
+// Returns what's wrong with a message, whatever the others say.
+fn slip_in(message: Exception) -> Problem? {
+  (flight, pattern) = subject(message)
+  spanned = dates_of(Pattern { first: pattern.first, last: pattern.last })
+  if message is :add(_) and spanned.size > 731 { return Problem.range_too_long(flight, pattern) }
+  none
+}
+
+// A slip is refused before any message is applied, and is then left out.
+fn expect_slips(draft: Season) {
+  slips = draft.schedules.filter_map(it => slip_in(:add(it)))
+    + draft.exceptions.filter_map(it => slip_in(it))
+  if slips.first() is some(slip) { expect refusal(draft) == slip }
+
+  expect_messages(Season {
+    ..draft,
+    schedules: draft.schedules.filter(it => slip_in(:add(it)) is none),
+    exceptions: draft.exceptions.filter(it => slip_in(it) is none),
+  })
+}
+
 // Dates that include no date are refused before any other mistake, and are then left out too.
 pub fn expect_model(draft: Season) {
   patterns = draft.schedules.map(it => it.dates)
@@ -174,7 +195,7 @@ pub fn expect_model(draft: Season) {
     expect plan(draft) fails EmptyDates { dates: empty }
   }
 
-  expect_messages(Season {
+  expect_slips(Season {
     ..draft,
     schedules: draft.schedules.filter(it => not dates_of(it.dates).is_empty()),
     exceptions: draft.exceptions.filter(it => not dates_of(subject(it).1).is_empty()),

@@ -45,6 +45,12 @@ test "a user can build a season in code, and read each part of its timetable" {
   expect planned.peaks[0].by_date.map(it => "{it.dates.weekdays} {it.value}") == [".2.4... 1"]
 }
 
+test "a range that's too long is refused in a season that's built in code" {
+  var season = three_days()
+  season.schedules[0].dates = june(1, 732)
+  expect plan(season) fails FlightProblem.range_too_long("EK1", june(1, 732))
+}
+
 test "a user can tell the refusals apart" {
   season = three_days()
   expect plan(Season { ..season, peak_dates: [june(2, 1)] }) fails EmptyDates { dates: june(2, 1) }

@@ -180,6 +180,27 @@ test "a 31-week season, with times to the minute, matches the model's" (seed: In
   expect_model(full_season(on(first), seed))
 }
 
+test "a season with ranges at and just over the limit matches the model's" (seed: Int) {
+  var season = full_season(on("2027-03-28"), seed), rng = random.new(seed)
+  for edit schedule in season.schedules {
+    if rng.chance(0.2) {
+      schedule.dates.last = schedule.dates.first + 730 + rng.below(2)
+    }
+  }
+
+  for edit exception in season.exceptions {
+    if not rng.chance(0.2) { continue }
+    last = exception.dates().first + 730 + rng.below(2)
+    match edit exception {
+      :add(schedule) => schedule.dates.last = last
+      :cancel(cancellation) => cancellation.dates.last = last
+      :change(change) => change.dates.last = last
+    }
+  }
+
+  expect_model(season)
+}
+
 // A full-length season, without the parts that the command would refuse.
 pub fn valid_season(seed: Int) -> Season {
   var season = full_season(on("2027-10-31"), seed), accepted = Flights([], [])

@@ -82,3 +82,38 @@ test "null weekdays aren't taken for every day" {
 
   expect refusal(() => planned([dates])) == `"schedules[0].dates.days": is null`
 }
+
+test "a range may span 731 dates, and a season more" {
+  longest = `{"from": "2027-03-28", "to": "2029-03-27"}`
+  expect periods(planned([longest])) == ["2027-03-28 2029-03-27 1234567 09:00 12:00"]
+  expect periods(planned([], add(longest))) == ["2027-03-28 2029-03-27 1234567 09:00 12:00"]
+  expect periods(planned([longest, `{"from": "2029-03-28", "to": "2029-10-27"}`]))
+    == ["2027-03-28 2029-10-27 1234567 09:00 12:00"]
+}
+
+test "a range of 732 dates is refused, whatever its weekdays and whatever is canceled" {
+  dates = each(
+    `{"from": "2027-03-28", "to": "2029-03-28"}`,
+    `{"from": "2027-03-28", "to": "2029-03-28", "days": "1"}`,
+  )
+
+  why = "is scheduled from 2027-03-28 to 2029-03-28 (UTC), but a range may span at most 731 dates"
+  expect refusal(() => planned([dates])) == "EK1 {why}"
+  expect refusal(() => planned([dates], cancel(`{"from": "2029-01-01", "to": "2029-12-31"}`)))
+    == "EK1 {why}"
+  expect refusal(() => planned(exceptions: add(dates))) == "EK2 {why}"
+}
+
+test "an addition that runs to the end of the calendar is refused" {
+  expect refusal(() => planned(exceptions: add(`{"from": "2027-03-28", "to": "9999-12-31"}`)))
+    == "EK2 is scheduled from 2027-03-28 to 9999-12-31 (UTC), but a range may span at most 731 dates"
+}
+
+test "a cancellation, a change and peak dates may be of any length" {
+  from_may = `{"from": "2027-05-01", "to": "9999-12-31"}`
+  from_june = `{"from": "2027-06-01", "to": "9999-12-31"}`
+  expect periods(planned(exceptions: cancel(from_june), peak_dates: from_may))
+    == ["2027-03-28 2027-04-30 1234567 09:00 12:00", "2027-05-01 2027-05-31 1234567 08:00 12:00"]
+  expect periods(planned(exceptions: change(from_may, `, "departs": "09:00"`)))
+    == ["2027-03-28 2027-04-30 1234567 09:00 12:00", "2027-05-01 2027-10-30 1234567 10:00 13:00"]
+}

@@ -3,6 +3,7 @@ part of timetable
 
 spec fn can_be_planned(season: Season) -> Bool {
   has_no_empty_dates(season)
+    and has_no_long_range(season)
     and shifts.is_roster(season.shifts)
     and flights.is_consistent(season.schedules, season.exceptions)
     and belts.has_distinct_names(season.kinds)
@@ -24,6 +25,14 @@ spec fn has_no_empty_dates(season: Season) -> Bool {
 
 spec fn has_a_date(dates: Pattern) -> Bool {
   any day: Day { dates.has(day) }
+}
+
+// No schedule or addition spans more than 731 dates, counting both ends.
+spec fn has_no_long_range(season: Season) -> Bool {
+  (every schedule in season.schedules { schedule.dates.last <= schedule.dates.first + 730 })
+    and every exception in season.exceptions {
+      if exception is :add(added) { added.dates.last <= added.dates.first + 730 }
+    }
 }
 
 spec fn has_one_period_per_departure(season: Season, periods: [Period]) -> Bool {
