@@ -8,7 +8,12 @@ import ./repeats { Dated }
 // The Emirates are four hours ahead of UTC all year.
 const utc_offset_minutes = 240
 
-pub type MinutesBefore = Int where 0 <= it <= calendar_minutes
+// Two days. A longer time is most likely in seconds.
+const max_opens_before = 2880
+
+// The type allows more than the limit, so that `plan` can refuse such a kind by name, and a season
+// that's built in code doesn't panic.
+pub type MinutesBefore = Int where 0 <= it <= calendar_minutes, "must be 0 to 2880"
 
 // When a kind of flight needs its belt, in minutes before departure.
 pub data Kind {
@@ -17,7 +22,10 @@ pub data Kind {
   peak_opens_before: MinutesBefore? = none,
   closes_before: MinutesBefore = 0,
 }
-  where closes_before < opens_before <= (peak_opens_before else opens_before),
+  // An overlong `opens_before` may put the times out of order too, but the limit is what to report.
+  where opens_before <= max(max_opens_before, peak_opens_before else opens_before),
+    "opens_before may be at most 2880 minutes",
+    closes_before < opens_before <= (peak_opens_before else opens_before),
     "needs closes_before < opens_before <= peak_opens_before"
 
 // A local time, in minutes from the start of 1970-01-01. The calendar's first day is left out, so
@@ -35,6 +43,7 @@ pub type Problem =
   | repeated_kind(kind: Name)
   | unknown_kind(flight: Name, kind: Name)
   | outside_calendar(flight: Name, day: Day)
+  | opens_too_early(kind: Name)
 
 pub Problem is Shown {
   fn text(self) -> Text {
@@ -43,7 +52,17 @@ pub Problem is Shown {
       :unknown_kind(flight, kind) => "{flight} is of the kind {kind}, which has no belt times"
       :outside_calendar(flight, day) =>
         "the belt for {flight} on {date(day)} (UTC) is outside 0000-01-02 to 9999-12-31"
+      :opens_too_early(kind) =>
+        "the kind {kind} opens its belt too early: opens_before and peak_opens_before may each be "
+          + "at most {max_opens_before} minutes"
     }
+  }
+}
+
+pub fn check_opening_times(kinds: [Kind]) {
+  for kind in kinds {
+    longest = kind.peak_opens_before else kind.opens_before
+    if longest > max_opens_before { fail Problem.opens_too_early(kind.name) }
   }
 }
 

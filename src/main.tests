@@ -114,8 +114,12 @@ test "a season with a mistake prints no timetable, and exits with 1" with scenar
       == refusal("EK201 is of the kind A380, which has no belt times")
     expect run_command("", input: summer.replace(`"name": "narrow"`, `"name": "wide"`))
       == refusal("the kind wide is listed twice")
-    expect run_command("", input: summer.replace("240", "5000000000"))
-      == refusal("the belt for EK201 on 2027-06-30 (UTC) is outside 0000-01-02 to 9999-12-31")
+    expect run_command("", input: summer.replace("240", "5000000000")) == refusal(
+      "the kind wide opens its belt too early: opens_before and peak_opens_before may each be at most 2880 minutes"
+    )
+    last_summer = summer.replace("2027-10-30", "2027-12-31").replace("2027", "9999")
+    expect run_command("", input: last_summer.replace("1.3...7", "1234567"))
+      == refusal("the belt for EK201 on 9999-12-31 (UTC) is outside 0000-01-02 to 9999-12-31")
     expect run_command("", input: `{"schedules": [], "kinds": [], "shifts": []}`)
       == refusal("there has to be at least one shift")
     expect run_command("", input: summer.replace("18:00", "06:00"))

@@ -1,6 +1,7 @@
 // A slow model that follows SPEC.md a date and a minute at a time. It uses the standard library's
 // calendar, and none of the planner's functions.
 import time
+import ./belts { Kind }
 import ./calendar { Pattern }
 import ./flights { Exception, Problem }
 import ./repeats { Repeating }
@@ -173,13 +174,30 @@ fn slip_in(message: Exception) -> Problem? {
   none
 }
 
+fn within_limit(kind: Kind) -> Kind {
+  Kind {
+    ..kind,
+    opens_before: min(kind.opens_before, 2880),
+    peak_opens_before: kind.peak_opens_before.map(minutes => min(minutes, 2880)),
+  }
+}
+
+// A kind whose belt opens too early is refused, and is then given the longest time that's allowed.
+fn expect_kinds(draft: Season) {
+  if draft.kinds.first_where(it => it != within_limit(it)) is some(kind) {
+    expect plan(draft) fails belts.Problem.opens_too_early(kind.name)
+  }
+
+  expect_messages(Season { ..draft, kinds: draft.kinds.map(it => within_limit(it)) })
+}
+
 // A slip is refused before any message is applied, and is then left out.
 fn expect_slips(draft: Season) {
   slips = draft.schedules.filter_map(it => slip_in(:add(it)))
     + draft.exceptions.filter_map(it => slip_in(it))
   if slips.first() is some(slip) { expect refusal(draft) == slip }
 
-  expect_messages(Season {
+  expect_kinds(Season {
     ..draft,
     schedules: draft.schedules.filter(it => slip_in(:add(it)) is none),
     exceptions: draft.exceptions.filter(it => slip_in(it) is none),

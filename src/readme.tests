@@ -51,6 +51,12 @@ test "a range that's too long is refused in a season that's built in code" {
   expect plan(season) fails FlightProblem.range_too_long("EK1", june(1, 732))
 }
 
+test "a belt time that's too long is refused in a season that's built in code" {
+  var season = three_days()
+  season.kinds.push(Kind { name: "spare", opens_before: 2881 })
+  expect plan(season) fails BeltProblem.opens_too_early("spare")
+}
+
 test "a user can tell the refusals apart" {
   season = three_days()
   expect plan(Season { ..season, peak_dates: [june(2, 1)] }) fails EmptyDates { dates: june(2, 1) }

@@ -1,5 +1,5 @@
 // Slips that would leave the belts wrong or give no answer, and the nearest seasons that are right.
-import belt_timetable { Season, Timetable, date, plan }
+import belt_timetable { Season, Timetable, date, expand, plan }
 import json
 
 const summer = `{"from": "2027-03-28", "to": "2027-10-30"}`
@@ -116,4 +116,38 @@ test "a cancellation, a change and peak dates may be of any length" {
     == ["2027-03-28 2027-04-30 1234567 09:00 12:00", "2027-05-01 2027-05-31 1234567 08:00 12:00"]
   expect periods(planned(exceptions: change(from_may, `, "departs": "09:00"`)))
     == ["2027-03-28 2027-04-30 1234567 09:00 12:00", "2027-05-01 2027-10-30 1234567 10:00 13:00"]
+}
+
+fn kind(name: Str, opens_before: Int, peak_opens_before: Int?) -> Text {
+  json.object()
+    .put("name", name)
+    .int("opens_before", opens_before)
+    .int("peak_opens_before", peak_opens_before)
+    .finish()
+}
+
+test "a belt may open 2880 minutes before departure" {
+  timetable = planned([`{"from": "2027-03-29"}`], kinds: kind("wide", 2880, 2880))
+  expect periods(timetable) == ["2027-03-27 2027-03-27 .....6. 12:00 12:00+2"]
+  expect expand(timetable.pieces).map(it => "{date(it.day)} {it.value.opens} {it.value.closes}")
+    == ["2027-03-27 12:00 06:00+1", "2027-03-28 06:00 06:00+1", "2027-03-29 06:00 12:00"]
+}
+
+test "a longer belt time is refused, even if it's never used" {
+  (opens, peak): (Int, Int?) =
+    each((180, 2881), (2881, none), (2881, 2881), (1_000_000_000, 1_000_000_000))
+  why =
+    "opens its belt too early: opens_before and peak_opens_before may each be at most 2880 minutes"
+  expect refusal(() => planned(kinds: kind("wide", opens, peak))) == "the kind wide {why}"
+  expect refusal(() => planned(kinds: "{wide},{kind("spare", opens, peak)}"))
+    == "the kind spare {why}"
+}
+
+test "the limit is given for a belt time that can't even be read" {
+  expect refusal(() => planned(kinds: kind("wide", each(2881, 10_800), 240)))
+    == `"kinds[0]": opens_before may be at most 2880 minutes`
+  expect refusal(() => planned(kinds: kind("wide", 180, 10_000_000_000)))
+    == `"kinds[0].peak_opens_before": must be 0 to 2880`
+  expect refusal(() => planned(kinds: kind("wide", 2880, 240)))
+    == `"kinds[0]": needs closes_before < opens_before <= peak_opens_before`
 }

@@ -62,6 +62,7 @@ pub fn plan(season: Season) -> Timetable {
 
   check_dates(season)
   flights.check_each(season.schedules, season.exceptions)
+  belts.check_opening_times(season.kinds)
   roster = Roster(season.shifts)
   departures = Flights(season.schedules, season.exceptions)
   periods = belts.periods_of(departures, season.kinds, season.peak_dates)

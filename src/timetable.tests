@@ -51,11 +51,17 @@ test "any schedule stays one pattern, moved by as many days as its belt" (
   utc = Pattern { ..dates("2027-06-01", "2027-06-30"), weekdays }
   days = utc.days()
   if days.is_empty() { return }
+  season = season_of([flight(utc, Time { minutes: departs })], lead)
+  if lead > 2880 {
+    expect plan(season) fails belts.Problem.opens_too_early("wide")
+    return
+  }
+
   moved = (departs + 240 - lead).floor_div(1440)
   var flags = [false; 7]
   for index, is_flown in weekdays.flags { flags[(index + moved).floor_mod(7)] = is_flown }
 
-  periods = plan(season_of([flight(utc, Time { minutes: departs })], lead)).periods
+  periods = plan(season).periods
   expect periods.map(it => it.dates) == [
     Pattern {
       first: days[0] + moved,

@@ -4,6 +4,7 @@ part of timetable
 spec fn can_be_planned(season: Season) -> Bool {
   has_no_empty_dates(season)
     and has_no_long_range(season)
+    and has_no_long_belt_time(season)
     and shifts.is_roster(season.shifts)
     and flights.is_consistent(season.schedules, season.exceptions)
     and belts.has_distinct_names(season.kinds)
@@ -33,6 +34,13 @@ spec fn has_no_long_range(season: Season) -> Bool {
     and every exception in season.exceptions {
       if exception is :add(added) { added.dates.last <= added.dates.first + 730 }
     }
+}
+
+// No kind, used or not, opens its belt more than 2880 minutes before departure.
+spec fn has_no_long_belt_time(season: Season) -> Bool {
+  every kind in season.kinds {
+    kind.opens_before <= 2880 and if kind.peak_opens_before is some(longer) { longer <= 2880 }
+  }
 }
 
 spec fn has_one_period_per_departure(season: Season, periods: [Period]) -> Bool {
