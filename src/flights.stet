@@ -48,6 +48,7 @@ pub type Problem =
   | flies_twice(flight: Name, day: Day)
   | no_departure(flight: Name, dates: Pattern)
   | range_too_long(flight: Name, dates: Pattern)
+  | empty_change(flight: Name, dates: Pattern)
 
 pub Problem is Shown {
   fn text(self) -> Text {
@@ -59,6 +60,9 @@ pub Problem is Shown {
       :range_too_long(flight, dates) =>
         "{flight} is scheduled from {date(dates.first)} to {date(dates.last)} (UTC), but a range "
           + "may span at most {max_schedule_dates} dates"
+      :empty_change(flight, dates) =>
+        "the change of {flight} from {date(dates.first)} to {date(dates.last)} (UTC) on days "
+          + "{dates.weekdays} needs `departs` or `kind`"
     }
   }
 }
@@ -67,13 +71,24 @@ pub Problem is Shown {
 pub fn check_each(schedules: [Schedule], exceptions: [Exception]) {
   for schedule in schedules { check_range(schedule) }
   for exception in exceptions {
-    if exception is :add(schedule) { check_range(schedule) }
+    match exception {
+      :add(schedule) => check_range(schedule)
+      :change(change) => check_gives_something(change)
+      :cancel(_) => {}
+    }
   }
 }
 
 fn check_range(schedule: Schedule) {
   if schedule.dates.last - schedule.dates.first + 1 > max_schedule_dates {
     fail Problem.range_too_long(schedule.flight, schedule.dates)
+  }
+}
+
+// A change with nothing in it has most likely lost its new time.
+fn check_gives_something(change: Change) {
+  if change.departs is none and change.kind is none {
+    fail Problem.empty_change(change.flight, change.dates)
   }
 }
 

@@ -3,7 +3,7 @@
 import time
 import ./belts { Kind }
 import ./calendar { Pattern }
-import ./flights { Exception, Problem }
+import ./flights { Change, Exception, Problem }
 import ./repeats { Repeating }
 import ./shifts { Shift }
 import ./timetable { EmptyDates, Season, Timetable, plan }
@@ -171,6 +171,10 @@ fn slip_in(message: Exception) -> Problem? {
   (flight, pattern) = subject(message)
   spanned = dates_of(Pattern { first: pattern.first, last: pattern.last })
   if message is :add(_) and spanned.size > 731 { return Problem.range_too_long(flight, pattern) }
+  if message == :change(Change { flight, dates: pattern }) {
+    return Problem.empty_change(flight, pattern)
+  }
+
   none
 }
 

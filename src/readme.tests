@@ -57,6 +57,12 @@ test "a belt time that's too long is refused in a season that's built in code" {
   expect plan(season) fails BeltProblem.opens_too_early("spare")
 }
 
+test "a change that gives nothing is refused in a season that's built in code" {
+  var season = three_days()
+  season.exceptions.push(:change(Change { flight: "EK1", dates: june(1, 1) }))
+  expect plan(season) fails FlightProblem.empty_change("EK1", june(1, 1))
+}
+
 test "a user can tell the refusals apart" {
   season = three_days()
   expect plan(Season { ..season, peak_dates: [june(2, 1)] }) fails EmptyDates { dates: june(2, 1) }

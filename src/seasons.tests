@@ -16,7 +16,7 @@ type DayIndex = Int where 0 <= it <= 15
 type HalfHour = Int where 0 <= it < 48
 type DayShift = Int where -1 <= it <= 1
 type Lead = Int where 1 <= it <= 1600
-type Action = add | cancel | retime | swap_aircraft
+type Action = add | cancel | retime | swap_aircraft | change_nothing
 
 data Span { one: DayIndex, other: DayIndex, flags: [Bool; 7] }
 
@@ -63,6 +63,7 @@ fn Message.exception(self, action: Action) -> Exception {
     :retime => :change(Change { flight: @flight.name, dates: @span.pattern(), departs: @departs() })
     :swap_aircraft =>
       :change(Change { flight: @flight.name, dates: @span.pattern(), kind: @aircraft.name })
+    :change_nothing => :change(Change { flight: @flight.name, dates: @span.pattern() })
   }
 }
 

@@ -151,3 +151,15 @@ test "the limit is given for a belt time that can't even be read" {
   expect refusal(() => planned(kinds: kind("wide", 2880, 240)))
     == `"kinds[0]": needs closes_before < opens_before <= peak_opens_before`
 }
+
+test "a change that gives neither a time nor a kind is refused" {
+  rest = each("", `, "departs": null`, `, "kind": null`, `, "departs": null, "kind": null`)
+  expect refusal(() => planned(exceptions: change(`{"from": "2027-05-01"}`, rest)))
+    == "the change of EK1 from 2027-05-01 to 2027-05-01 (UTC) on days 1234567 needs `departs` or `kind`"
+}
+
+test "a change may give the time or the kind that the departure already has" {
+  rest = each(`, "departs": "08:00"`, `, "kind": "wide"`, `, "departs": null, "kind": "wide"`)
+  expect planned(exceptions: change(`{"from": "2027-05-01"}`, rest)) == planned()
+  expect periods(planned()) == ["2027-03-28 2027-10-30 1234567 09:00 12:00"]
+}

@@ -5,6 +5,7 @@ spec fn can_be_planned(season: Season) -> Bool {
   has_no_empty_dates(season)
     and has_no_long_range(season)
     and has_no_long_belt_time(season)
+    and has_no_empty_change(season)
     and shifts.is_roster(season.shifts)
     and flights.is_consistent(season.schedules, season.exceptions)
     and belts.has_distinct_names(season.kinds)
@@ -40,6 +41,13 @@ spec fn has_no_long_range(season: Season) -> Bool {
 spec fn has_no_long_belt_time(season: Season) -> Bool {
   every kind in season.kinds {
     kind.opens_before <= 2880 and if kind.peak_opens_before is some(longer) { longer <= 2880 }
+  }
+}
+
+// Each change gives a time or a kind, though it may be the one that the departure already has.
+spec fn has_no_empty_change(season: Season) -> Bool {
+  every exception in season.exceptions {
+    if exception is :change(change) { change.departs is not none or change.kind is not none }
   }
 }
 
