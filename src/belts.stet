@@ -59,7 +59,16 @@ pub Problem is Shown {
   }
 }
 
+// No kind, used or not, opens its belt more than 2880 minutes before departure.
+pub spec fn has_no_long_belt_time(kinds: [Kind]) -> Bool {
+  every kind in kinds {
+    kind.opens_before <= 2880 and if kind.peak_opens_before is some(longer) { longer <= 2880 }
+  }
+}
+
 pub fn check_opening_times(kinds: [Kind]) {
+  claim succeeds == has_no_long_belt_time(kinds)
+
   for kind in kinds {
     longest = kind.peak_opens_before else kind.opens_before
     if longest > max_opens_before { fail Problem.opens_too_early(kind.name) }

@@ -67,8 +67,25 @@ pub Problem is Shown {
   }
 }
 
+// No schedule or addition spans more than 731 dates, counting both ends.
+pub spec fn has_no_long_range(schedules: [Schedule], exceptions: [Exception]) -> Bool {
+  (every schedule in schedules { schedule.dates.last <= schedule.dates.first + 730 })
+    and every exception in exceptions {
+      if exception is :add(added) { added.dates.last <= added.dates.first + 730 }
+    }
+}
+
+// Each change gives a time or a kind, though it may be the one that the departure already has.
+pub spec fn has_no_empty_change(exceptions: [Exception]) -> Bool {
+  every exception in exceptions {
+    if exception is :change(change) { change.departs is not none or change.kind is not none }
+  }
+}
+
 // Refuses the slips that show in a schedule or an exception alone, without expanding any dates.
 pub fn check_each(schedules: [Schedule], exceptions: [Exception]) {
+  claim succeeds == (has_no_long_range(schedules, exceptions) and has_no_empty_change(exceptions))
+
   for schedule in schedules { check_range(schedule) }
   for exception in exceptions {
     match exception {

@@ -60,6 +60,19 @@ pub fn plan(season: Season) -> Timetable {
     }
   }
 
+  // No belt stays open for more than two days.
+  claim if succeeds {
+    every pattern in result.periods {
+      pattern.value.closes.minutes - pattern.value.opens.minutes <= 2 * 24 * 60
+    }
+  }
+
+  // An overlong range or belt time is never worked through.
+  claim if not flights.has_no_long_range(season.schedules, season.exceptions)
+      or not belts.has_no_long_belt_time(season.kinds) {
+    Flights.new never called and belts.periods_of never called
+  }
+
   check_dates(season)
   flights.check_each(season.schedules, season.exceptions)
   belts.check_opening_times(season.kinds)
@@ -67,6 +80,9 @@ pub fn plan(season: Season) -> Timetable {
   departures = Flights(season.schedules, season.exceptions)
   periods = belts.periods_of(departures, season.kinds, season.peak_dates)
   prove has_one_period_per_departure(season, periods)
+  prove every period in periods {
+    periods.count_of(period) > 0 and period.closes - period.opens <= 2880
+  }
 
   summarize(periods, roster)
 }
@@ -96,6 +112,10 @@ fn summarize(periods: [Period], roster: Roster) -> Timetable {
     every minute in period.opens..period.closes { has_staffed_belt(result, period.flight, minute) }
   }
 
+  claim every pattern in result.periods {
+    any period in periods { period.dated().value == pattern.value }
+  }
+
   // So what `Roster.cut` claims of belt minutes holds of the timetable's pieces too.
   claim every day: Day, piece: Piece {
     occurrences(result.pieces, day, piece) == times_listed(roster.cut(periods), day, piece)
@@ -123,6 +143,10 @@ fn summarize(periods: [Period], roster: Roster) -> Timetable {
       (shift_start, it.value.flight[..], it.dates.first, it.value.opens.minutes)
     }),
     peaks: roster.shifts.map(shift => peak_of(pieces, shift.name)),
+  }
+
+  prove every it in timetable.periods {
+    occurrences(timetable.periods, it.dates.first, it.value) > 0
   }
 
   prove every piece in pieces { occurrences(timetable.pieces, piece.day, piece.value) > 0 }

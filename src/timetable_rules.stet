@@ -3,9 +3,9 @@ part of timetable
 
 spec fn can_be_planned(season: Season) -> Bool {
   has_no_empty_dates(season)
-    and has_no_long_range(season)
-    and has_no_long_belt_time(season)
-    and has_no_empty_change(season)
+    and flights.has_no_long_range(season.schedules, season.exceptions)
+    and flights.has_no_empty_change(season.exceptions)
+    and belts.has_no_long_belt_time(season.kinds)
     and shifts.is_roster(season.shifts)
     and flights.is_consistent(season.schedules, season.exceptions)
     and belts.has_distinct_names(season.kinds)
@@ -27,28 +27,6 @@ spec fn has_no_empty_dates(season: Season) -> Bool {
 
 spec fn has_a_date(dates: Pattern) -> Bool {
   any day: Day { dates.has(day) }
-}
-
-// No schedule or addition spans more than 731 dates, counting both ends.
-spec fn has_no_long_range(season: Season) -> Bool {
-  (every schedule in season.schedules { schedule.dates.last <= schedule.dates.first + 730 })
-    and every exception in season.exceptions {
-      if exception is :add(added) { added.dates.last <= added.dates.first + 730 }
-    }
-}
-
-// No kind, used or not, opens its belt more than 2880 minutes before departure.
-spec fn has_no_long_belt_time(season: Season) -> Bool {
-  every kind in season.kinds {
-    kind.opens_before <= 2880 and if kind.peak_opens_before is some(longer) { longer <= 2880 }
-  }
-}
-
-// Each change gives a time or a kind, though it may be the one that the departure already has.
-spec fn has_no_empty_change(season: Season) -> Bool {
-  every exception in season.exceptions {
-    if exception is :change(change) { change.departs is not none or change.kind is not none }
-  }
 }
 
 spec fn has_one_period_per_departure(season: Season, periods: [Period]) -> Bool {
