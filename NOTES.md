@@ -13,7 +13,8 @@ None.
 3. An exception changes only the flight and the dates that it names. Exceptions apply in order.
 4. Cutting at shifts neither loses nor adds a belt minute for any flight, and gives each minute to
    the shift that's on duty.
-5. No shift ever needs more belts than its peak, and at some minute it needs that many.
+5. No shift ever needs more belts than its peak, and at some minute it needs that many. A departure
+   counts for as many belts as its kind takes, with or without a hall.
 6. A season with any of these slips is refused at once, and is never planned in part. All but the
    first apply to a season built in code too.
    - Dates with `"to": null`, or with `days` and no `to`, even for one weekday.
@@ -21,6 +22,11 @@ None.
      and whatever is canceled later.
    - An `opens_before` or a `peak_opens_before` of more than 2880 minutes, even in an unused kind.
    - A `change` with neither `departs` nor `kind`. A null counts as left out.
+7. No belt of the hall has two departures closer than the clearing time, a kind that it doesn't
+   serve, or a departure while it's closed.
+8. Expanding "Belt plan" and "Without a belt" gives every period exactly once: on all the neighboring
+   belts that it needs, or without a belt.
+9. Applying an exception changes the belts of only the departures that it names.
 
 ## Other rules
 
@@ -29,7 +35,16 @@ None.
   its belt opens.
 - An exception names the UTC date that the departure is listed under, even for one at `00:15+1`. An
   exception that matches no departure is refused.
-- Each departure has a belt to itself, which is free again in the minute that it closes.
+- Each departure has its belts to itself. For the peaks, they're free again in the minute that they
+  close, whatever the clearing time, and a departure that's left without a belt still counts.
+- A group is placed in the order of the UTC dates that its departures are listed under, even where
+  `+1` or `-1` makes them leave in another order.
+- A departure that loses its belts to an unlisted kind, or to a period outside the calendar, has no
+  former belt when a later `change` mends it. It's placed with that change's group.
+- A null `hall`, or a belt's null `kinds`, counts as left out. `kinds` may name a kind twice, and
+  closed dates may overlap.
+- A kind that no belt serves, or that takes more belts than the hall has, is no mistake. Its
+  departures are without a belt.
 - A shift's peaks are given both by date and for the season.
 - Patterns need not be the fewest possible. Two schedules for one flight can come back as three.
 - The limit of 731 dates is on each range, and not on the season. A `cancel`, a `change` and peak
