@@ -28,6 +28,7 @@ pub type Exception = flights.Exception
 pub type Cancellation = flights.Cancellation
 pub type Change = flights.Change
 pub type MinutesBefore = belts.MinutesBefore
+pub type BeltCount = belts.BeltCount
 pub type Kind = belts.Kind
 pub type StartTime = shifts.StartTime
 pub type Shift = shifts.Shift

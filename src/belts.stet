@@ -15,12 +15,16 @@ const max_opens_before = 2880
 // that's built in code doesn't panic.
 pub type MinutesBefore = Int where 0 <= it <= calendar_minutes, "must be 0 to 2880"
 
-// When a kind of flight needs its belt, in minutes before departure.
+// How many belts, side by side, one departure takes.
+pub type BeltCount = Int where 1 <= it <= 8
+
+// When a kind of flight needs its belts, in minutes before departure, and how many.
 pub data Kind {
   name: Name,
   opens_before: MinutesBefore,
   peak_opens_before: MinutesBefore? = none,
   closes_before: MinutesBefore = 0,
+  belts: BeltCount = 1,
 }
   // An overlong `opens_before` may put the times out of order too, but the limit is what to report.
   where opens_before <= max(max_opens_before, peak_opens_before else opens_before),
@@ -33,8 +37,9 @@ pub data Kind {
 pub type Minute = Int
   where (first_day + 1) * minutes_per_day <= it < (last_day + 1) * minutes_per_day
 
-// A flight's use of a belt, which includes the minute `opens` but not the minute `closes`.
-pub data Period { flight: Name, opens: Minute, closes: Minute } where opens < closes
+// A departure's use of its belts, which includes the minute `opens` but not the minute `closes`.
+pub data Period { flight: Name, belts: BeltCount, opens: Minute, closes: Minute }
+  where opens < closes
 
 // A period without its date, which is the part that repeats.
 pub data Opening { flight: Name, opens: Time, closes: Time }
@@ -126,6 +131,7 @@ pub fn period_of(
 
   claim if result is some(period) {
     period.flight == flight
+      and period.belts == kind.belts
       and period.opens == opening_minute(local, kind, peak_dates)
       and period.closes == local - kind.closes_before
   }
@@ -147,12 +153,13 @@ pub fn period_of(
 
   Period {
     flight,
+    belts: kind.belts,
     opens: try Minute.of(departs - opens_before),
     closes: departs - kind.closes_before,
   }
 }
 
-// Whether the period has the times that the departure's own kind sets.
+// Whether the period has the times and the belts that the departure's own kind sets.
 pub spec fn serves(
   period: Period,
   day: Day,
@@ -163,6 +170,7 @@ pub spec fn serves(
   local = local_minute(day, departure)
   any kind in kinds {
     kind.name == departure.kind
+      and period.belts == kind.belts
       and period.opens == opening_minute(local, kind, peak_dates)
       and period.closes == local - kind.closes_before
   }

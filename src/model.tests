@@ -52,7 +52,7 @@ fn receive(edit flown: List<Flown>, message: Exception) -> Problem? {
 }
 
 // Local times are kept as the Moments at which a UTC clock would show them.
-data Belt { flight: Text, opens: Moment, closes: Moment }
+data Belt { flight: Text, count: Int, opens: Moment, closes: Moment }
 
 fn model_belt(season: Season, flown: Flown) -> Belt {
   kind = season.kinds.first_where(it => it.name == flown.kind) else panic("the kind is listed")
@@ -61,6 +61,7 @@ fn model_belt(season: Season, flown: Flown) -> Belt {
   lead = if is_peak { kind.peak_opens_before else kind.opens_before } else { kind.opens_before }
   Belt {
     flight: flown.flight,
+    count: kind.belts,
     opens: departs - 1m * lead,
     closes: departs - 1m * kind.closes_before,
   }
@@ -117,7 +118,7 @@ fn expect_timetable(season: Season, flown: [Flown]) {
         closes = min(belt.closes, ends)
         if opens >= closes { continue }
         pieces.push(line(date, "{shift.name} {belt.flight}", opens, closes))
-        peak = max(peak, open.count(it => it.opens <= opens < it.closes))
+        peak = max(peak, open.filter(it => it.opens <= opens < it.closes).sum(it => it.count))
       }
 
       if peak > 0 { peaks.push("{date} {peak}") }

@@ -1,7 +1,7 @@
 // Generates whole seasons, and compares each one's timetable with the model's.
 import random { Rng }
 import time
-import ./belts { Kind }
+import ./belts { BeltCount, Kind }
 import ./calendar { Day, Pattern, Time, Weekdays }
 import ./flights { Cancellation, Change, Exception, Flights, Schedule }
 import ./model { expect_model }
@@ -71,6 +71,7 @@ test "a short, crowded season matches the model's" (
   schedules: Few<Message>,
   exceptions: Few<(Action, Message)>,
   leads: [Leads; 2],
+  belt_counts: [BeltCount; 2],
   peak_spans: Few<Span>,
   first_shift: HalfHour,
   other_shifts: Few<HalfHour>,
@@ -85,6 +86,7 @@ test "a short, crowded season matches the model's" (
         closes_before: lead.closes - 1,
         opens_before: lead.closes - 1 + lead.usual,
         peak_opens_before: lead.closes - 2 + lead.usual + lead.peak,
+        belts: belt_counts[Int(aircraft)],
       }
     }),
     peak_dates: peak_spans.map(span => span.pattern()),
@@ -159,6 +161,7 @@ fn Drafter.kind(edit self, name: Text) -> Kind {
     opens_before,
     peak_opens_before: if @rng.chance(0.7) { opens_before + @minutes(3) } else { none },
     closes_before,
+    belts: @one_of([1, 1, 2, 3]),
   }
 }
 

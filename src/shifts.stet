@@ -1,8 +1,8 @@
 // Cuts belt periods where the staff's shifts change. Every date and time here is local.
-import ./belts { Minute, Period }
+import ./belts { BeltCount, Minute, Period }
 import ./calendar { Day, Time, minutes_per_day }
 import ./flights { Name }
-import ./repeats { Dated, times_listed }
+import ./repeats { Dated }
 
 pub type StartTime = Time where 0 <= it.minutes < minutes_per_day, "must be from 00:00 to 23:59"
 
@@ -112,24 +112,38 @@ fn Shift.minutes_since_start(self, now: Minute) -> Int {
 pub data Piece { shift: Name, flight: Name, opens: Time, closes: Time }
   where 0 <= opens.minutes < closes.minutes < 2 * minutes_per_day
 
-pub spec fn piece_minutes(pieces: [Dated<Piece>]) -> Int {
+// A piece on its date, with the belts that it counts for in a peak. Those aren't part of the piece,
+// whose pattern runs on through a change of kind that keeps its times.
+pub data Load { day: Day, value: Piece, belts: BeltCount }
+
+pub spec fn times_cut(pieces: [Load], day: Day, value: Piece) -> Int {
+  pieces.count(piece => piece.value == value and piece.day == day)
+}
+
+pub fn without_belts(take pieces: List<Load>) -> List<Dated<Piece>> {
+  var dated = List<Dated<Piece>>()
+  dated.reserve(pieces.size)
+  for piece in take pieces { dated.push(Dated { day: piece.day, value: piece.value }) }
+  dated
+}
+
+pub spec fn piece_minutes(pieces: [Load]) -> Int {
   pieces.sum(piece => piece.value.closes.minutes - piece.value.opens.minutes)
 }
 
 // How many belts the pieces give to one shift of one date, at this minute.
-pub spec fn belts_given(pieces: [Dated<Piece>], shift: Name, day: Day, minute: Int) -> Int {
-  pieces.count(
-    piece => piece.value.shift == shift
-      and piece.day == day
-      and piece.value.opens.minutes <= minute - day * 24 * 60 < piece.value.closes.minutes
-  )
+pub spec fn belts_given(pieces: [Load], shift: Name, day: Day, minute: Int) -> Int {
+  pieces.sum(piece => {
+    is_open = piece.value.opens.minutes <= minute - day * 24 * 60 < piece.value.closes.minutes
+    if piece.value.shift == shift and piece.day == day and is_open { piece.belts } else { 0 }
+  })
 }
 
 pub spec fn belts_needed(periods: [Period], minute: Int) -> Int {
-  periods.count(period => period.opens <= minute < period.closes)
+  periods.sum(period => if period.opens <= minute < period.closes { period.belts } else { 0 })
 }
 
-pub spec fn flight_piece_minutes(pieces: [Dated<Piece>], flight: Name) -> Int {
+pub spec fn flight_piece_minutes(pieces: [Load], flight: Name) -> Int {
   piece_minutes(pieces.filter(piece => piece.value.flight == flight))
 }
 
@@ -149,7 +163,7 @@ pub spec fn covers(piece: Piece, day: Day, flight: Name, minute: Int) -> Bool {
   piece.flight == flight and piece.opens.minutes <= minute - day * 24 * 60 < piece.closes.minutes
 }
 
-pub fn Roster.cut(self, periods: [Period]) -> List<Dated<Piece>> {
+pub fn Roster.cut(self, periods: [Period]) -> List<Load> {
   claim every piece in result { @shifts.any(shift => shift.name == piece.value.shift) }
   claim piece_minutes(result) == periods.sum(period => period.closes - period.opens)
 
@@ -173,11 +187,10 @@ pub fn Roster.cut(self, periods: [Period]) -> List<Dated<Piece>> {
   // A period has one piece for each shift that it meets, so nothing else cuts it, not even
   // midnight.
   claim every day: Day, piece: Piece {
-    times_listed(result, day, piece)
-      == periods.count(period => is_piece_of(self, period, day, piece))
+    times_cut(result, day, piece) == periods.count(period => is_piece_of(self, period, day, piece))
   }
 
-  var pieces = List<Dated<Piece>>()
+  var pieces = List<Load>()
   for done, period in periods {
     invariant every minute: Int, shift: Name, day: Day {
       belts_given(pieces, shift, day, minute)
@@ -193,7 +206,7 @@ pub fn Roster.cut(self, periods: [Period]) -> List<Dated<Piece>> {
     }
 
     invariant every day: Day, piece: Piece {
-      times_listed(pieces, day, piece)
+      times_cut(pieces, day, piece)
         == periods[..done].count(earlier => is_piece_of(self, earlier, day, piece))
     }
 
@@ -203,7 +216,7 @@ pub fn Roster.cut(self, periods: [Period]) -> List<Dated<Piece>> {
   pieces
 }
 
-fn Roster.cut_period(self, period: Period) -> List<Dated<Piece>> {
+fn Roster.cut_period(self, period: Period) -> List<Load> {
   claim every piece in result { @shifts.any(shift => shift.name == piece.value.shift) }
   claim every piece in result { piece.value.flight == period.flight }
   claim every flight: Name {
@@ -214,23 +227,27 @@ fn Roster.cut_period(self, period: Period) -> List<Dated<Piece>> {
   claim piece_minutes(result) == period.closes - period.opens
   claim every minute: Int, shift: Name, day: Day {
     belts_given(result, shift, day, minute)
-      == Int(period.opens <= minute < period.closes and is_on_duty(self, shift, day, minute))
+      == if period.opens <= minute < period.closes and is_on_duty(self, shift, day, minute) {
+        period.belts
+      } else {
+        0
+      }
   }
 
   claim every day: Day, piece: Piece {
-    times_listed(result, day, piece) == Int(is_piece_of(self, period, day, piece))
+    times_cut(result, day, piece) == Int(is_piece_of(self, period, day, piece))
   }
 
   claim every minute in period.opens..period.closes {
     any piece in result { covers(piece.value, piece.day, period.flight, minute) }
   }
 
-  var pieces = List<Dated<Piece>>(), opens = period.opens
+  var pieces = List<Load>(), opens = period.opens
   while opens < period.closes {
     // Each piece after the first begins at a change of shift.
     invariant opens == period.opens or opens == period.closes or is_handover(self, opens)
     invariant every day: Day, listed: Piece {
-      times_listed(pieces, day, listed) == Int(
+      times_cut(pieces, day, listed) == Int(
         is_piece_of(self, period, day, listed) and day * 24 * 60 + listed.opens.minutes < opens
       )
     }
@@ -266,7 +283,7 @@ fn Roster.cut_period(self, period: Period) -> List<Dated<Piece>> {
       pieces_match(self, period, shift_day, piece, day, other)
     }
 
-    pieces.push(Dated { day: duty.day, value: piece })
+    pieces.push(Load { day: duty.day, value: piece, belts: period.belts })
     opens = closes
   }
 

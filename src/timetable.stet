@@ -9,7 +9,7 @@ import ./calendar { Day, Pattern, all_days, date }
 import ./flights { Exception, Flights, Name, Schedule, amended }
 import ./peaks { ShiftPeak, is_peak, peak_of }
 import ./repeats { Repeating, fold, is_compact, occurrences, times_listed }
-import ./shifts { Piece, Roster, Shift, belts_needed, covers, is_on_duty, is_piece_of }
+import ./shifts { Piece, Roster, Shift, belts_needed, covers, is_on_duty, is_piece_of, times_cut }
 
 // The schedules and exceptions are the airlines', in UTC. The rest is the planner's, in local time.
 pub data Season is Json {
@@ -118,10 +118,11 @@ fn summarize(periods: [Period], roster: Roster) -> Timetable {
 
   // So what `Roster.cut` claims of belt minutes holds of the timetable's pieces too.
   claim every day: Day, piece: Piece {
-    occurrences(result.pieces, day, piece) == times_listed(roster.cut(periods), day, piece)
+    occurrences(result.pieces, day, piece) == times_cut(roster.cut(periods), day, piece)
   }
 
-  pieces = roster.cut(periods)
+  loads = roster.cut(periods)
+  spec pieces = loads
   prove every shift: Name, day: Day, count: Int {
     if count > 0 {
       is_peak(pieces, shift, day, count) == is_daily_peak(periods, roster, shift, day, count)
@@ -130,8 +131,9 @@ fn summarize(periods: [Period], roster: Roster) -> Timetable {
 
   starts = Map.of_pairs(roster.shifts.map(shift => (shift.name, shift.starts.minutes)))
   prove every piece in pieces { starts.has(piece.value.shift) }
-  piece_patterns = fold(pieces)
-  prove every it in piece_patterns { times_listed(pieces, it.dates.first, it.value) > 0 }
+  shift_peaks = roster.shifts.map(shift => peak_of(loads, shift.name))
+  piece_patterns = fold(shifts.without_belts(loads))
+  prove every it in piece_patterns { times_cut(pieces, it.dates.first, it.value) > 0 }
   prove every it in piece_patterns { starts.has(it.value.shift) }
 
   timetable = Timetable {
@@ -142,7 +144,7 @@ fn summarize(periods: [Period], roster: Roster) -> Timetable {
       shift_start = starts.get(it.value.shift) else panic("a piece's shift is on the roster")
       (shift_start, it.value.flight[..], it.dates.first, it.value.opens.minutes)
     }),
-    peaks: roster.shifts.map(shift => peak_of(pieces, shift.name)),
+    peaks: shift_peaks,
   }
 
   prove every it in timetable.periods {
