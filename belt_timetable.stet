@@ -6,6 +6,7 @@ import time
 import ./src/belts
 import ./src/calendar
 import ./src/flights
+import ./src/halls
 import ./src/peaks
 import ./src/repeats
 import ./src/shifts
@@ -32,6 +33,9 @@ pub type BeltCount = belts.BeltCount
 pub type Kind = belts.Kind
 pub type StartTime = shifts.StartTime
 pub type Shift = shifts.Shift
+pub type ClearMinutes = halls.ClearMinutes
+pub type Belt = halls.Belt
+pub type Hall = halls.Hall
 
 // A timetable and its parts.
 pub type Timetable = timetable.Timetable
@@ -46,10 +50,11 @@ pub type EmptyDates = timetable.EmptyDates
 pub type ShiftProblem = shifts.Problem
 pub type FlightProblem = flights.Problem
 pub type BeltProblem = belts.Problem
+pub type HallProblem = halls.Problem
 
 // Returns the season's belt periods, whole and cut at shifts, and each shift's peaks.
 pub fn plan(season: Season) -> Timetable
-    fails EmptyDates | ShiftProblem | FlightProblem | BeltProblem {
+    fails EmptyDates | ShiftProblem | FlightProblem | BeltProblem | HallProblem {
   timetable.plan(season)
 }
 

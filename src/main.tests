@@ -129,6 +129,73 @@ test "a season with a mistake prints no timetable, and exits with 1" with scenar
   })
 }
 
+// Two flights that can just share a belt.
+const two_flights = `{"schedules": [`
+  + `{"flight": "EK1", "kind": "wide", "departs": "08:00",`
+  + ` "dates": {"from": "2027-06-07", "to": "2027-06-13"}},`
+  + `{"flight": "EK2", "kind": "wide", "departs": "11:15",`
+  + ` "dates": {"from": "2027-06-07", "to": "2027-06-13"}}],`
+  + `"kinds": [{"name": "wide", "opens_before": 180, "peak_opens_before": 240},`
+  + ` {"name": "a380", "opens_before": 180, "belts": 2}],`
+  + `"shifts": [{"name": "day", "starts": "06:00"}],`
+  + `"hall": {"clear_minutes": 15, "belts": [{"name": "B1"}, {"name": "B2"}, {"name": "B3"}]}}`
+
+fn expect_refused(right: Str, wrong: Str, message: Str) {
+  expect run_command("", input: two_flights.replace(right, wrong)) == refusal(message)
+}
+
+test "a hall with a mistake is refused, and the message says which" with scenarios {
+  with_tool(() => {
+    expect_refused(
+      `{"name": "B1"}, {"name": "B2"}, {"name": "B3"}`,
+      "",
+      "the hall has to have at least one belt",
+    )
+    expect_refused("B2", "B1", "the belt B1 is listed twice")
+    expect_refused(
+      `"B1"`,
+      `"B1", "kinds": []`,
+      "the belt B1 has empty `kinds`: list some, or leave it out to serve all",
+    )
+    expect_refused(
+      `"B1"`,
+      `"B1", "kinds": ["narrow"]`,
+      "the belt B1 serves the kind narrow, which isn't in the season's `kinds`",
+    )
+    expect_refused(
+      "B2",
+      "B2 ",
+      `"hall.belts[1].name": can't be blank, or begin or end with a space`,
+    )
+    expect_refused(
+      `"B1"`,
+      `"B1", "closed": [{"from": "2027-06-09", "to": "2027-06-08"}]`,
+      `"hall.belts[0].closed[0]": must include at least one date`,
+    )
+    expect_refused(
+      `"B1"`,
+      `"B1", "closed": [{"from": "2027-06-09", "to": null}]`,
+      "\"hall.belts[0].closed[0]\": needs a `to` date, unless it has only `from`",
+    )
+  })
+}
+
+test "a clearing time or a number of belts is refused just outside its range" with scenarios {
+  with_tool(() => {
+    for wrong in [": -1", ": 241"] {
+      expect_refused(": 15", wrong, `"hall.clear_minutes": must be 0 to 240`)
+    }
+
+    for wrong in [": 0}", ": 9}"] {
+      expect_refused(": 2}", wrong, `"kinds[1].belts": must be 1 to 8`)
+    }
+
+    for (usual, limit) in [(": 15", ": 0"), (": 15", ": 240"), (": 2}", ": 1}"), (": 2}", ": 8}")] {
+      expect run_command("", input: two_flights.replace(usual, limit)).exit_code == 0
+    }
+  })
+}
+
 test "a missing file or a wrong option exits with 2" with scenarios {
   with_tool(() => {
     expect run_command("x")

@@ -1,7 +1,7 @@
 // The library as README.md describes it. This file sees only what another project would.
 import belt_timetable {
-  BeltProblem, Cancellation, Change, EmptyDates, FlightProblem, Kind, Pattern, Schedule, Season,
-  Shift, ShiftProblem, Time, date, expand, plan,
+  Belt, BeltProblem, Cancellation, Change, EmptyDates, FlightProblem, Hall, HallProblem, Kind,
+  Pattern, Schedule, Season, Shift, ShiftProblem, Time, date, expand, plan,
 }
 import json
 import time
@@ -72,4 +72,19 @@ test "a user can tell the refusals apart" {
     june(2, 2),
   )
   expect plan(Season { ..season, kinds: [] }) fails BeltProblem.unknown_kind("EK1", "wide")
+}
+
+fn with_hall(take belts: List<Belt>) -> Season { Season { ..three_days(), hall: Hall { belts } } }
+
+test "a hall with a mistake is refused in a season that's built in code" {
+  belt = Belt { name: "B1" }
+  expect plan(with_hall([])) fails HallProblem.no_belts
+  expect plan(with_hall([belt, Belt { name: "B2" }, belt])) fails HallProblem.repeated_belt("B1")
+  expect plan(with_hall([Belt { ..belt, kinds: [] }])) fails HallProblem.no_kinds("B1")
+
+  misspelled = Belt { ..belt, kinds: ["wide", "Wide"] }
+  expect plan(with_hall([misspelled])) fails HallProblem.unlisted_kind("B1", "Wide")
+
+  backwards = Belt { ..belt, closed: [june(2, 1)] }
+  expect plan(with_hall([backwards])) fails EmptyDates { dates: june(2, 1) }
 }

@@ -7,6 +7,7 @@ import json { Json }
 import ./belts { Kind, Opening, Period }
 import ./calendar { Day, Pattern, all_days, date }
 import ./flights { Exception, Flights, Name, Schedule, amended }
+import ./halls { Hall }
 import ./peaks { ShiftPeak, is_peak, peak_of }
 import ./repeats { Repeating, fold, is_compact, occurrences, times_listed }
 import ./shifts { Piece, Roster, Shift, belts_needed, covers, is_on_duty, is_piece_of, times_cut }
@@ -18,6 +19,7 @@ pub data Season is Json {
   kinds: List<Kind>,
   peak_dates: List<Pattern> = [],
   shifts: List<Shift>,
+  hall: Hall? = none,
 }
 
 // All in local time. `repeats.expand` lists any of these patterns date by date.
@@ -77,6 +79,7 @@ pub fn plan(season: Season) -> Timetable {
   flights.check_each(season.schedules, season.exceptions)
   belts.check_opening_times(season.kinds)
   roster = Roster(season.shifts)
+  if season.hall is some(hall) { halls.check(hall, season.kinds) }
   departures = Flights(season.schedules, season.exceptions)
   periods = belts.periods_of(departures, season.kinds, season.peak_dates)
   prove has_one_period_per_departure(season, periods)
@@ -94,6 +97,11 @@ fn check_dates(season: Season) {
   for schedule in season.schedules { check_not_empty(schedule.dates) }
   for exception in season.exceptions { check_not_empty(exception.dates()) }
   for dates in season.peak_dates { check_not_empty(dates) }
+  if season.hall is some(hall) {
+    for belt in hall.belts {
+      for dates in belt.closed { check_not_empty(dates) }
+    }
+  }
 }
 
 fn check_not_empty(dates: Pattern) {

@@ -7,6 +7,7 @@ spec fn can_be_planned(season: Season) -> Bool {
     and flights.has_no_empty_change(season.exceptions)
     and belts.has_no_long_belt_time(season.kinds)
     and shifts.is_roster(season.shifts)
+    and (if season.hall is some(hall) { halls.is_hall(hall, season.kinds) })
     and flights.is_consistent(season.schedules, season.exceptions)
     and belts.has_distinct_names(season.kinds)
     and every flight: Name, day: Day {
@@ -16,10 +17,15 @@ spec fn can_be_planned(season: Season) -> Bool {
     }
 }
 
-// Each schedule, exception and set of peak dates names at least one date.
+// Each schedule, exception and set of peak or closed dates names at least one date.
 spec fn has_no_empty_dates(season: Season) -> Bool {
   (every schedule in season.schedules { has_a_date(schedule.dates) })
     and (every dates in season.peak_dates { has_a_date(dates) })
+    and (if season.hall is some(hall) {
+      every belt in hall.belts {
+        every dates in belt.closed { has_a_date(dates) }
+      }
+    })
     and every exception in season.exceptions {
       any flight: Name, day: Day { flights.names(exception, flight, day) }
     }

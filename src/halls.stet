@@ -1,0 +1,58 @@
+// The baggage hall: its belts, and what each of them may be used for. Its dates are local.
+import ./belts { Kind }
+import ./calendar { Pattern }
+import ./flights { Name }
+
+// The least time between two periods on one belt.
+pub type ClearMinutes = Int where 0 <= it <= 240
+
+// Without `kinds`, a belt serves them all.
+pub data Belt { name: Name, kinds: List<Name>? = none, closed: List<Pattern> = [] }
+
+// The belts are listed as they stand, side by side.
+pub data Hall { clear_minutes: ClearMinutes = 0, belts: List<Belt> }
+
+pub type Problem =
+  | no_belts
+  | repeated_belt(belt: Name)
+  | no_kinds(belt: Name)
+  | unlisted_kind(belt: Name, kind: Name)
+
+pub Problem is Shown {
+  fn text(self) -> Text {
+    match self {
+      :no_belts => "the hall has to have at least one belt"
+      :repeated_belt(belt) => "the belt {belt} is listed twice"
+      :no_kinds(belt) =>
+        "the belt {belt} has empty `kinds`: list some, or leave it out to serve all"
+      :unlisted_kind(belt, kind) =>
+        "the belt {belt} serves the kind {kind}, which isn't in the season's `kinds`"
+    }
+  }
+}
+
+pub spec fn is_hall(hall: Hall, kinds: [Kind]) -> Bool {
+  not hall.belts.is_empty() and every i, belt in hall.belts {
+    (every j in 0..i { hall.belts[j].name != belt.name })
+      and if belt.kinds is some(served) {
+        not served.is_empty() and every name in served { kinds.any(kind => kind.name == name) }
+      }
+  }
+}
+
+pub fn check(hall: Hall, kinds: [Kind]) {
+  claim succeeds == is_hall(hall, kinds)
+
+  if hall.belts.is_empty() { fail Problem.no_belts }
+  for i, belt in hall.belts {
+    if hall.belts[..i].any(earlier => earlier.name == belt.name) {
+      fail Problem.repeated_belt(belt.name)
+    }
+
+    served = belt.kinds else continue
+    if served.is_empty() { fail Problem.no_kinds(belt.name) }
+    for name in served {
+      if not kinds.any(kind => kind.name == name) { fail Problem.unlisted_kind(belt.name, name) }
+    }
+  }
+}
