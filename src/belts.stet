@@ -38,8 +38,15 @@ pub type Minute = Int
   where (first_day + 1) * minutes_per_day <= it < (last_day + 1) * minutes_per_day
 
 // A departure's use of its belts, which includes the minute `opens` but not the minute `closes`.
-pub data Period { flight: Name, belts: BeltCount, opens: Minute, closes: Minute }
-  where opens < closes
+// The flight and `utc_day`, the date that it's listed under, tell it from every other departure.
+pub data Period {
+  flight: Name,
+  utc_day: Day,
+  kind: Name,
+  belts: BeltCount,
+  opens: Minute,
+  closes: Minute,
+} where opens < closes
 
 // A period without its date, which is the part that repeats.
 pub data Opening { flight: Name, opens: Time, closes: Time }
@@ -131,6 +138,8 @@ pub fn period_of(
 
   claim if result is some(period) {
     period.flight == flight
+      and period.utc_day == day
+      and period.kind == kind.name
       and period.belts == kind.belts
       and period.opens == opening_minute(local, kind, peak_dates)
       and period.closes == local - kind.closes_before
@@ -153,13 +162,15 @@ pub fn period_of(
 
   Period {
     flight,
+    utc_day: day,
+    kind: kind.name,
     belts: kind.belts,
     opens: try Minute.of(departs - opens_before),
     closes: departs - kind.closes_before,
   }
 }
 
-// Whether the period has the times and the belts that the departure's own kind sets.
+// Whether the period is this departure's, with the times and the belts that its own kind sets.
 pub spec fn serves(
   period: Period,
   day: Day,
@@ -170,6 +181,8 @@ pub spec fn serves(
   local = local_minute(day, departure)
   any kind in kinds {
     kind.name == departure.kind
+      and period.utc_day == day
+      and period.kind == kind.name
       and period.belts == kind.belts
       and period.opens == opening_minute(local, kind, peak_dates)
       and period.closes == local - kind.closes_before

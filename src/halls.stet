@@ -1,6 +1,6 @@
 // The baggage hall: its belts, and what each of them may be used for. Its dates are local.
-import ./belts { Kind }
-import ./calendar { Pattern }
+import ./belts { Kind, Period }
+import ./calendar { Day, Pattern, minutes_per_day }
 import ./flights { Name }
 
 // The least time between two periods on one belt.
@@ -55,4 +55,27 @@ pub fn check(hall: Hall, kinds: [Kind]) {
       if not kinds.any(kind => kind.name == name) { fail Problem.unlisted_kind(belt.name, name) }
     }
   }
+}
+
+// Whether the belt serves the period's kind, and is closed on no date that has a minute of it.
+pub spec fn suits(belt: Belt, period: Period) -> Bool {
+  (if belt.kinds is some(served) { served.has(period.kind) }) and every dates in belt.closed {
+    every day: Day {
+      if dates.has(day) {
+        period.closes <= day * 24 * 60 or (day + 1) * 24 * 60 <= period.opens
+      }
+    }
+  }
+}
+
+pub fn accepts(belt: Belt, period: Period) -> Bool {
+  claim result == suits(belt, period)
+
+  if belt.kinds is some(served) and not served.has(period.kind) { return false }
+  for day in period.opens.floor_div(minutes_per_day)
+      ..(period.closes - 1).floor_div(minutes_per_day) + 1 {
+    if belt.closed.any(dates => dates.has(day)) { return false }
+  }
+
+  true
 }

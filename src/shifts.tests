@@ -13,6 +13,8 @@ fn pieces_of(roster: Roster, opens: Str, closes: Str) -> List<Text> {
   midnight = on("2027-06-07") * minutes_per_day
   period = Period {
     flight: "EK1",
+    utc_day: on("2027-06-07"),
+    kind: "wide",
     belts: 1,
     opens: midnight + at(opens).minutes,
     closes: midnight + at(closes).minutes,
