@@ -3,6 +3,7 @@
 pub module
 
 import time
+import ./src/belt_plans
 import ./src/belts
 import ./src/calendar
 import ./src/flights
@@ -44,6 +45,7 @@ pub type Dated<T> = repeats.Dated<T>
 pub type Opening = belts.Opening
 pub type Piece = shifts.Piece
 pub type ShiftPeak = peaks.ShiftPeak
+pub type BeltOpening = belt_plans.BeltOpening
 
 // Why a season is refused.
 pub type EmptyDates = timetable.EmptyDates
@@ -52,7 +54,8 @@ pub type FlightProblem = flights.Problem
 pub type BeltProblem = belts.Problem
 pub type HallProblem = halls.Problem
 
-// Returns the season's belt periods, whole and cut at shifts, and each shift's peaks.
+// Returns the season's belt periods, whole and cut at shifts, and each shift's peaks. If it has a
+// hall, the timetable also says which belts each departure takes.
 pub fn plan(season: Season) -> Timetable
     fails EmptyDates | ShiftProblem | FlightProblem | BeltProblem | HallProblem {
   timetable.plan(season)

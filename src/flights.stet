@@ -33,6 +33,14 @@ pub type Exception = cancel(Cancellation) | change(Change) | add(Schedule)
 
 pub Exception is Json { tag = :member("action") }
 
+pub fn Exception.flight(self) -> Name {
+  match self {
+    :cancel(cancellation) => cancellation.flight
+    :change(change) => change.flight
+    :add(schedule) => schedule.flight
+  }
+}
+
 pub fn Exception.dates(self) -> Pattern {
   match self {
     :cancel(cancellation) => cancellation.dates

@@ -4,11 +4,13 @@ must only panic explicitly
 part timetable_rules
 
 import json { Json }
+import ./belt_plans { BeltOpening, belt_plan }
 import ./belts { Kind, Opening, Period }
 import ./calendar { Day, Pattern, all_days, date }
 import ./flights { Exception, Flights, Name, Schedule, amended }
 import ./halls { Hall }
 import ./peaks { ShiftPeak, is_peak, peak_of }
+import ./placing
 import ./repeats { Repeating, fold, is_compact, occurrences, times_listed }
 import ./shifts { Piece, Roster, Shift, belts_needed, covers, is_on_duty, is_piece_of, times_cut }
 
@@ -27,6 +29,10 @@ pub data Timetable is Json {
   periods: List<Repeating<Opening>>,  // Whole periods, by flight and then by date.
   pieces: List<Repeating<Piece>>,     // Cut at shifts, by start of shift, flight and date.
   peaks: List<ShiftPeak>,             // One for each shift, in the season's order.
+
+  // A season with no hall has neither of these.
+  belt_plan: List<Repeating<BeltOpening>>? = none,  // By belt, opening time, flight and date.
+  unplaced: List<Repeating<Opening>>? = none,  // The periods that have no belt, ordered as above.
 }
 
 // A pattern with no date in it, such as one whose ends are swapped.
@@ -87,7 +93,14 @@ pub fn plan(season: Season) -> Timetable {
     periods.count_of(period) > 0 and period.closes - period.opens <= 2880
   }
 
-  summarize(periods, roster)
+  var timetable = summarize(periods, roster)
+  if season.hall is some(hall) {
+    booked = placing.place(hall, season.schedules, season.kinds, season.peak_dates)
+    timetable.belt_plan = belt_plan(periods, booked)
+    timetable.unplaced = fold_periods(periods.filter(period => not booked.first_belts.has(period)))
+  }
+
+  timetable
 }
 
 // Reading JSON refuses these sooner, but a season may be built in code.
@@ -145,8 +158,7 @@ fn summarize(periods: [Period], roster: Roster) -> Timetable {
   prove every it in piece_patterns { starts.has(it.value.shift) }
 
   timetable = Timetable {
-    periods: fold(periods.map(period => period.dated()))
-      .sorted_by(it => (it.value.flight[..], it.dates.first, it.value.opens.minutes)),
+    periods: fold_periods(periods),
     pieces: piece_patterns.sorted_by(it => {
       prove starts.has(it.value.shift)
       shift_start = starts.get(it.value.shift) else panic("a piece's shift is on the roster")
@@ -161,4 +173,9 @@ fn summarize(periods: [Period], roster: Roster) -> Timetable {
 
   prove every piece in pieces { occurrences(timetable.pieces, piece.day, piece.value) > 0 }
   timetable
+}
+
+fn fold_periods(periods: [Period]) -> List<Repeating<Opening>> {
+  fold(periods.map(period => period.dated()))
+    .sorted_by(it => (it.value.flight[..], it.dates.first, it.value.opens.minutes))
 }

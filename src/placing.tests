@@ -1,0 +1,117 @@
+// Unless a test says otherwise, flights are daily from Monday 7 June 2027 to the 13th.
+import ./calendar { date }
+import ./flights { Name }
+import ./halls { Belt }
+import ./repeats { expand }
+import ./samples { at, dates }
+import ./shifts { Shift }
+import ./timetable { Season, plan }
+
+fn june(first: Int, last: Int) -> Pattern {
+  dates("2027-06-{first.zero_pad(2)}", "2027-06-{last.zero_pad(2)}")
+}
+
+// At 08:00 UTC, the period is from 09:00 to 12:00.
+fn daily(flight: Name, departs: Str = "08:00", kind: Name = "wide") -> Schedule {
+  Schedule { flight, dates: june(7, 13), kind, departs: at(departs) }
+}
+
+fn plain_belts(count: Size) -> List<Belt> { List.filled_by(count, i => Belt { name: "B{i + 1}" }) }
+
+fn week(take schedules: List<Schedule>, take hall_belts: List<Belt> = plain_belts(3)) -> Season {
+  Season {
+    schedules,
+    kinds: [
+      Kind { name: "wide", opens_before: 180, peak_opens_before: 240 },
+      Kind { name: "a380", opens_before: 180, belts: 2 },
+    ],
+    shifts: [Shift { name: "day", starts: at("06:00") }],
+    hall: Hall { clear_minutes: 15, belts: hall_belts },
+  }
+}
+
+// Each value of the two tables, with its days of the month. A dash stands for no belt.
+fn rows(season: Season) -> List<Text> {
+  planned = plan(season)
+  var days = Map<Text, List<Text>>()
+  for it in expand(planned.belt_plan else panic("there's a hall")) {
+    row = "{it.value.belt} {it.value.flight} {it.value.opens} {it.value.closes}"
+    days.get_or_insert(row, []).push("{date(it.day).day}")
+  }
+
+  for it in expand(planned.unplaced else panic("there's a hall")) {
+    row = "- {it.value.flight} {it.value.opens} {it.value.closes}"
+    days.get_or_insert(row, []).push("{date(it.day).day}")
+  }
+
+  days.map(
+    (row, listed) => "{row}: {listed.join(" ")}".replace(": 7 8 9 10 11 12 13", ": all week")
+  )
+}
+
+test "two flights share a belt if they leave the clearing time between them" {
+  season = week([daily("EK1"), daily("EK2", "11:15")])
+  expect rows(season) == ["B1 EK1 09:00 12:00: all week", "B1 EK2 12:15 15:15: all week"]
+
+  closer = week([daily("EK1"), daily("EK2", "11:14")])
+  expect rows(closer) == ["B1 EK1 09:00 12:00: all week", "B2 EK2 12:14 15:14: all week"]
+  expect plan(season).peaks[0].belts == 1 and plan(closer).peaks[0].belts == 1
+
+  slower = Season { ..season, hall: Hall { clear_minutes: 240, belts: plain_belts(3) } }
+  expect rows(slower) == ["B1 EK1 09:00 12:00: all week", "B2 EK2 12:15 15:15: all week"]
+}
+
+test "a flight gets the belt that takes most of its dates" {
+  both = [daily("EK1"), daily("EK2", "11:15")]
+  expect rows(Season { ..week(both), peak_dates: [june(9, 9)] }) == [
+    "B1 EK1 08:00 12:00: 9",
+    "B1 EK1 09:00 12:00: 7 8 10 11 12 13",
+    "B2 EK2 11:15 15:15: 9",
+    "B2 EK2 12:15 15:15: 7 8 10 11 12 13",
+  ]
+
+  expect rows(Season { ..week(both, plain_belts(1)), peak_dates: [june(9, 9)] }) == [
+    "B1 EK1 08:00 12:00: 9",
+    "B1 EK1 09:00 12:00: 7 8 10 11 12 13",
+    "B1 EK2 12:15 15:15: 7 8 10 11 12 13",
+    "- EK2 11:15 15:15: 9",
+  ]
+}
+
+test "a departure takes all of its belts side by side, or none, and the peak counts them all" {
+  season = week([daily("EK1", kind: "a380"), daily("EK2")])
+  expect rows(season) == [
+    "B1 EK1 09:00 12:00: all week",
+    "B2 EK1 09:00 12:00: all week",
+    "B3 EK2 09:00 12:00: all week",
+  ]
+
+  var hall_belts = plain_belts(3)
+  hall_belts[1].kinds = ["wide"]
+  divided = week(season.schedules, hall_belts)
+  expect rows(divided) == ["B1 EK2 09:00 12:00: all week", "- EK1 09:00 12:00: all week"]
+
+  planned = plan(each(season, divided, Season { ..season, hall: none }))
+  expect expand(planned.peaks[0].by_date).map(it => it.value) == [3; 7]
+  expect planned.peaks[0].belts == 3
+  expect expand(planned.periods).size == 14 and expand(planned.pieces).size == 14
+}
+
+test "a belt takes no period with a minute on a closed date, but may be cleared then" {
+  closing = [Belt { name: "B1", closed: [june(9, 9)] }, Belt { name: "B2", closed: [june(14, 14)] }]
+  expect rows(week([daily("EK1", "21:00")], closing))
+    == ["B1 EK1 22:00 01:00+1: 13", "B2 EK1 22:00 01:00+1: 7 8 9 10 11 12"]
+  expect rows(week([daily("EK1", "20:00")], closing)) == ["B2 EK1 21:00 00:00+1: all week"]
+}
+
+test "a flight's own departures need clearing between them" {
+  var season = week([daily("EK1")])
+  season.kinds[0] = Kind { name: "wide", opens_before: 1440, peak_opens_before: 1440 }
+  expect rows(season) == ["B1 EK1 12:00 12:00+1: 6 8 10 12", "B2 EK1 12:00 12:00+1: 7 9 11"]
+  expect plan(season).peaks[0].belts == 1
+}
+
+test "without a hall, there's neither table" {
+  planned = plan(Season { ..week([daily("EK1")]), hall: none })
+  expect planned.belt_plan is none and planned.unplaced is none
+}
