@@ -1,20 +1,59 @@
 // Decides which belts each departure gets.
 import ./belts { Kind, Period }
 import ./bookings { Bookings }
-import ./calendar { Pattern }
+import ./calendar { Day, Pattern }
 import ./flights { Exception, Flights, Schedule }
 import ./halls { ClearMinutes, Hall }
 import ./timelines { Timeline, span_of }
 
-// Places each schedule in turn.
-pub fn place(hall: Hall, schedules: [Schedule], kinds: [Kind], peak_dates: [Pattern]) -> Bookings {
+// Places each schedule in turn, as if there were no exceptions, and then takes those in order.
+pub fn place(
+  hall: Hall,
+  schedules: [Schedule],
+  exceptions: [Exception],
+  kinds: [Kind],
+  peak_dates: [Pattern],
+) -> Bookings {
   var booked = Bookings(hall), departures = Flights([], [])
   for schedule in schedules {
-    departures.apply(:add(schedule))
-    place_group(edit booked, named_periods(departures, :add(schedule), kinds, peak_dates))
+    apply(edit booked, edit departures, :add(schedule), kinds, peak_dates)
+  }
+
+  for exception in exceptions {
+    apply(edit booked, edit departures, exception, kinds, peak_dates)
   }
 
   booked
+}
+
+// Frees the belts of the departures that the exception names, and places what it makes of them. An
+// addition has nothing to free, and a cancellation leaves nothing to place.
+fn apply(
+  edit booked: Bookings,
+  edit departures: Flights,
+  exception: Exception,
+  kinds: [Kind],
+  peak_dates: [Pattern],
+) {
+  before = named_periods(departures, exception, kinds, peak_dates)
+  departures.apply(exception)
+  rebook(edit booked, before, named_periods(departures, exception, kinds, peak_dates))
+}
+
+// Both lists are of one flight. A departure keeps its first belt if it still fits there.
+fn rebook(edit booked: Bookings, before: [Period], after: [Period]) {
+  var former = Map<Day, Size>()
+  for period in before {
+    if booked.free(period) is some(first) { former[period.utc_day] = first }
+  }
+
+  var others = List<Period>()
+  for period in after {
+    if former.get(period.utc_day) is some(first) and booked.book(period, first) { continue }
+    others.push(period)
+  }
+
+  place_group(edit booked, others)
 }
 
 // The periods of the departures that the exception names, in date order. A departure has none while

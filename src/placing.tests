@@ -1,6 +1,6 @@
 // Unless a test says otherwise, flights are daily from Monday 7 June 2027 to the 13th.
 import ./calendar { date }
-import ./flights { Name }
+import ./flights { Cancellation, Change, Name }
 import ./halls { Belt }
 import ./repeats { expand }
 import ./samples { at, dates }
@@ -114,4 +114,78 @@ test "a flight's own departures need clearing between them" {
 test "without a hall, there's neither table" {
   planned = plan(Season { ..week([daily("EK1")]), hall: none })
   expect planned.belt_plan is none and planned.unplaced is none
+}
+
+fn retimed(flight: Name, on_dates: Pattern, departs: Str) -> Exception {
+  :change(Change { flight, dates: on_dates, departs: at(departs) })
+}
+
+fn swapped(flight: Name, on_dates: Pattern, kind: Name) -> Exception {
+  :change(Change { flight, dates: on_dates, kind })
+}
+
+test "a changed departure keeps its first belt if it fits, and otherwise moves alone" {
+  var season = week([daily("EK1"), daily("EK2", "11:15")])
+  (usual, second) = ("B1 EK1 09:00 12:00: 7 8 10 11 12 13", "B1 EK2 12:15 15:15: all week")
+  season.exceptions.push(retimed("EK1", june(9, 9), "08:30"))
+  expect rows(season) == [usual, second, "B2 EK1 09:30 12:30: 9"]
+
+  season.exceptions.push(retimed("EK1", june(9, 9), "08:00"))
+  expect rows(season) == [usual, second, "B2 EK1 09:00 12:00: 9"]
+
+  season.exceptions = [swapped("EK1", june(9, 9), "a380")]
+  expect rows(season) == ["B1 EK1 09:00 12:00: all week", second, "B2 EK1 09:00 12:00: 9"]
+
+  // The times are the same, so the second belt splits no pattern.
+  planned = plan(season)
+  expect planned.periods.size == 2 and planned.pieces.size == 2 and planned.belt_plan?.size == 3
+}
+
+test "a freed belt is open to later exceptions, but nothing else is tried again" {
+  season = week([daily("EK1"), daily("EK2")], plain_belts(1))
+  cancel = Exception.cancel(Cancellation { flight: "EK1", dates: june(9, 9) })
+  (flown, waiting) = ("B1 EK1 09:00 12:00: 7 8 10 11 12 13", "- EK2 09:00 12:00: all week")
+  expect rows(Season { ..season, exceptions: [cancel] }) == [flown, waiting]
+  expect rows(Season { ..season, exceptions: [cancel, swapped("EK2", june(7, 13), "wide")] })
+    == [flown, "B1 EK2 09:00 12:00: 9", "- EK2 09:00 12:00: 7 8 10 11 12 13"]
+
+  extra = Schedule { ..daily("EK3"), dates: june(9, 9) }
+  expect rows(Season { ..season, exceptions: [cancel, :add(extra)] })
+    == [flown, "B1 EK3 09:00 12:00: 9", waiting]
+}
+
+test "a departure holds no belt while its kind is unlisted" {
+  var season = week([daily("EK1", kind: "unknown"), daily("EK2")])
+  season.exceptions = [swapped("EK1", june(7, 13), "wide")]
+  expect rows(season) == ["B1 EK2 09:00 12:00: all week", "B2 EK1 09:00 12:00: all week"]
+
+  // Nor does it return to the belt that it had before that.
+  season.exceptions += [
+    swapped("EK1", june(9, 9), "unknown"),
+    :cancel(Cancellation { flight: "EK2", dates: june(7, 13) }),
+    swapped("EK1", june(7, 13), "wide"),
+  ]
+  expect rows(season) == ["B1 EK1 09:00 12:00: 9", "B2 EK1 09:00 12:00: 7 8 10 11 12 13"]
+}
+
+test "a departure holds no belt while it's outside the calendar" {
+  last_date = dates("9999-12-31", "9999-12-31")
+  var season = week([daily("EK1", "20:00"), daily("EK2", "19:00")])
+  for edit schedule in season.schedules { schedule.dates = last_date }
+  season.exceptions = [retimed("EK1", last_date, "19:59")]
+  expect rows(season) == ["B1 EK2 20:00 23:00: 31", "B2 EK1 20:59 23:59: 31"]
+}
+
+test "two departures of a flight at one time are both listed" {
+  var season = week([Schedule { ..daily("EK1"), dates: june(7, 8) }], plain_belts(1))
+  season.exceptions = [retimed("EK1", june(7, 7), "08:00+1")]
+  expect rows(season) == ["B1 EK1 09:00 12:00: 8", "- EK1 09:00 12:00: 8"]
+}
+
+test "a change takes its departures by the dates they're listed under, whichever was sent first" {
+  later = Schedule { ..daily("EK1"), dates: june(8, 8) }
+  earlier = Schedule { ..daily("EK1", "09:00+1"), dates: june(7, 7) }
+  var season = week([later, earlier])
+  season.exceptions = [swapped("EK1", june(7, 8), "a380")]
+  expect rows(season) == ["B2 EK1 10:00 13:00: 8", "B3 EK1 10:00 13:00: 8", "- EK1 09:00 12:00: 8"]
 }

@@ -95,7 +95,8 @@ pub fn plan(season: Season) -> Timetable {
 
   var timetable = summarize(periods, roster)
   if season.hall is some(hall) {
-    booked = placing.place(hall, season.schedules, season.kinds, season.peak_dates)
+    booked =
+      placing.place(hall, season.schedules, season.exceptions, season.kinds, season.peak_dates)
     timetable.belt_plan = belt_plan(periods, booked)
     timetable.unplaced = fold_periods(periods.filter(period => not booked.first_belts.has(period)))
   }
