@@ -5,6 +5,7 @@ import ./flights { Cancellation, Change, Exception, Schedule }
 import ./timetable { Season, Timetable, plan }
 
 const summer: [u8] = embed "../examples/summer.json"
+const hall: [u8] = embed "../examples/hall.json"
 
 test "each kind of exception is read" {
   named = `"flight":"EK1","dates":{"from":"2027-06-01"}`
@@ -50,6 +51,24 @@ test "a timetable's JSON keeps its names and layout" {
       both_days,
       `,"value":1}]}]}`,
     ].join("")
+}
+
+test "a belt plan's JSON keeps its names and layout" {
+  var season = json.decode_strict<Season>(hall)
+  for edit schedule in season.schedules { schedule.dates = dates("2027-06-09", "2027-06-09") }
+
+  ninth = `{"dates":{"from":"2027-06-09","to":"2027-06-09","days":"..3...."},"value":`
+  expect json.encode(plan(season)).ends_with(
+    [
+      `,"belt_plan":[`,
+      ninth,
+      `{"belt":"B1","flight":"EK1","opens":"09:00","closes":"12:00"}},`,
+      ninth,
+      `{"belt":"B2","flight":"EK1","opens":"09:00","closes":"12:00"}}],"unplaced":[`,
+      ninth,
+      `{"flight":"EK2","opens":"12:00","closes":"15:00"}}]}`,
+    ].join("")
+  )
 }
 
 // Returns the error for the example with one mistake in it.

@@ -1,5 +1,6 @@
 // These tests run the real main on a simulated machine.
 import server/scenarios { CommandResult, run_command, start_command }
+import ./belt_plans { BeltOpening }
 import ./belts { Opening }
 import ./repeats { Dated, Repeating, expand }
 import ./samples { at, dates, on }
@@ -9,6 +10,8 @@ import ./timetable { Timetable }
 
 const summer: Str = embed "../examples/summer.json"
 const summer_tables: Str = embed "../examples/summer.txt"
+const hall: Str = embed "../examples/hall.json"
+const hall_tables: Str = embed "../examples/hall.txt"
 
 fn with_tool(scene: fn()) {
   scenarios.run(main, autostart: false, files: [("summer.json", summer)], scene)
@@ -19,6 +22,22 @@ test "the example's tables are printed, from a file or from standard input" with
     expect run_command("summer.json") == CommandResult { stdout: summer_tables }
     expect run_command("", input: summer) == CommandResult { stdout: summer_tables }
   })
+}
+
+test "a hall's two tables follow the others" with scenarios {
+  with_tool(() => {
+    expect run_command("", input: hall) == CommandResult { stdout: hall_tables }
+  })
+}
+
+test "a hall's tables are there even if they're empty" {
+  season = `{"schedules": [], "kinds": [], "shifts": [{"name": "day", "starts": "06:00"}],`
+    + `"hall": {"belts": [{"name": "B1"}]}}`
+  expect render(season, :patterns).split_text("\n\n").list()[4..] == [
+    "Belt plan\nFrom  To  Days  Belt  Flight  Opens  Closes",
+    "Without a belt\nFrom  To  Days  Flight  Opens  Closes\n",
+  ]
+  expect render(season, :json).ends_with("\"belt_plan\": [],\n  \"unplaced\": []\n}\n")
 }
 
 test "--format dates lists each date" with scenarios {
@@ -65,6 +84,10 @@ fn expect_rows<T: Key + Copy>(
     == expand(patterns).sorted_by(it => it.day)
 }
 
+fn read_opening(cells: [Text]) -> Opening {
+  Opening { flight: cells[0], opens: at(cells[1]), closes: at(cells[2]) }
+}
+
 test "each format reads back as the timetable of the season that was sent" (seed: Int) {
   season = valid_season(seed)
   planned = timetable.plan(season)
@@ -73,12 +96,9 @@ test "each format reads back as the timetable of the season that was sent" (seed
 
   by_pattern = read_tables(render(input, :patterns))
   by_date = read_tables(render(input, :dates))
-  expect by_pattern.size == 4 and by_date.size == 4
-  expect_rows(planned.periods, by_pattern[0], by_date[0], cells => Opening {
-    flight: cells[0],
-    opens: at(cells[1]),
-    closes: at(cells[2]),
-  })
+  table_count = if season.hall is none { 4 } else { 6 }
+  expect by_pattern.size == table_count and by_date.size == table_count
+  expect_rows(planned.periods, by_pattern[0], by_date[0], read_opening)
 
   expect_rows(planned.pieces, by_pattern[1], by_date[1], cells => Piece {
     shift: cells[0],
@@ -97,6 +117,17 @@ test "each format reads back as the timetable of the season that was sent" (seed
   expect by_pattern[3].map(cells => cells.join(" "))
     == planned.peaks.map(peak => "{peak.shift} {peak.belts}")
   expect by_date[3] == by_pattern[3]
+
+  if planned.belt_plan is some(placed) and planned.unplaced is some(unplaced) {
+    expect_rows(placed, by_pattern[4], by_date[4], cells => BeltOpening {
+      belt: cells[0],
+      flight: cells[1],
+      opens: at(cells[2]),
+      closes: at(cells[3]),
+    })
+
+    expect_rows(unplaced, by_pattern[5], by_date[5], read_opening)
+  }
 }
 
 fn refusal(message: Str) -> CommandResult {

@@ -214,12 +214,19 @@ pub fn expect_model(draft: Season) {
   patterns = draft.schedules.map(it => it.dates)
     + draft.exceptions.map(it => subject(it).1)
     + draft.peak_dates
+    + (draft.hall?.belts.flat_map(it => it.closed) else [])
   if patterns.first_where(it => dates_of(it).is_empty()) is some(empty) {
     expect plan(draft) fails EmptyDates { dates: empty }
   }
 
+  var hall = draft.hall
+  if edit hall is some(given) {
+    for edit belt in given.belts { belt.closed.retain(it => not dates_of(it).is_empty()) }
+  }
+
   expect_slips(Season {
     ..draft,
+    hall,
     schedules: draft.schedules.filter(it => not dates_of(it.dates).is_empty()),
     exceptions: draft.exceptions.filter(it => not dates_of(subject(it).1).is_empty()),
     peak_dates: draft.peak_dates.filter(it => not dates_of(it).is_empty()),

@@ -1,5 +1,6 @@
 // Lays a timetable out as plain-text tables.
 import unicode
+import ./belt_plans { BeltOpening }
 import ./belts { Opening }
 import ./calendar { date }
 import ./repeats { Repeating, expand }
@@ -17,7 +18,7 @@ pub fn tables(timetable: Timetable, rows: Rows) -> Text {
     }
   }
 
-  [
+  var sections: List<Text> = [
     section(
       "Belt periods, in local time",
       dated_table(timetable.periods, rows, ["Flight", "Opens", "Closes"], opening_cells),
@@ -34,7 +35,19 @@ pub fn tables(timetable: Timetable, rows: Rows) -> Text {
       "Peak belts for the season",
       [["Shift", "Belts"]] + timetable.peaks.map(peak => [peak.shift, "{peak.belts}"]),
     ),
-  ].join("\n")
+  ]
+
+  if timetable.belt_plan is some(placed) {
+    lines = dated_table(placed, rows, ["Belt", "Flight", "Opens", "Closes"], belt_cells)
+    sections.push(section("Belt plan", lines))
+  }
+
+  if timetable.unplaced is some(unplaced) {
+    lines = dated_table(unplaced, rows, ["Flight", "Opens", "Closes"], opening_cells)
+    sections.push(section("Without a belt", lines))
+  }
+
+  sections.join("\n")
 }
 
 fn section(title: Str, table_rows: [List<Text>]) -> Text {
@@ -47,6 +60,10 @@ fn opening_cells(opening: Opening) -> List<Text> {
 
 fn piece_cells(piece: Piece) -> List<Text> {
   [piece.shift, piece.flight, "{piece.opens}", "{piece.closes}"]
+}
+
+fn belt_cells(opening: BeltOpening) -> List<Text> {
+  [opening.belt, opening.flight, "{opening.opens}", "{opening.closes}"]
 }
 
 // Returns a row of headings and the rows under it, each with its dates first.

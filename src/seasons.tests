@@ -4,6 +4,7 @@ import time
 import ./belts { BeltCount, Kind }
 import ./calendar { Day, Pattern, Time, Weekdays }
 import ./flights { Cancellation, Change, Exception, Flights, Schedule }
+import ./halls { Belt, Hall }
 import ./model { expect_model }
 import ./samples { on }
 import ./shifts { Shift }
@@ -165,6 +166,22 @@ fn Drafter.kind(edit self, name: Text) -> Kind {
   }
 }
 
+// The names count down, so that their order isn't the hall's.
+fn Drafter.belt(edit self, position: Int) -> Belt {
+  Belt {
+    name: "B{12 - position}",
+    kinds: if @rng.chance(0.3) { List.filled_by(2, _ => @one_of(kind_names)) } else { none },
+    closed: List.filled_by(@rng.below(3), _ => @dates([1, 10, 60])),
+  }
+}
+
+fn Drafter.hall(edit self) -> Hall {
+  Hall {
+    clear_minutes: @one_of([0, 1, 15, 60, 240]),
+    belts: List.filled_by(@one_of([1, 2, 3, 4, 7]), position => @belt(position)),
+  }
+}
+
 fn full_season(first: Day, seed: Int) -> Season {
   var drafter = Drafter { rng: random.new(seed), first }
   shift_count = drafter.one_of([1, 2, 3, 4, 8])
@@ -175,6 +192,7 @@ fn full_season(first: Day, seed: Int) -> Season {
     kinds: kind_names.map(name => drafter.kind(name)),
     peak_dates: List.filled_by(3, _ => drafter.dates([1, 10, 60])),
     shifts: starts.map(minutes => Shift { name: "s{minutes}", starts: Time { minutes } }),
+    hall: if drafter.rng.chance(0.8) { drafter.hall() } else { none },
   }
 }
 
@@ -211,6 +229,10 @@ pub fn valid_season(seed: Int) -> Season {
   season.schedules.retain(schedule => apply_if_valid(edit accepted, :add(schedule)))
   season.exceptions.retain(exception => apply_if_valid(edit accepted, exception))
   season.peak_dates.retain(dates => not dates.is_empty())
+  if edit season.hall is some(hall) {
+    for edit belt in hall.belts { belt.closed.retain(dates => not dates.is_empty()) }
+  }
+
   season
 }
 
