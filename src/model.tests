@@ -4,6 +4,7 @@ import time
 import ./belts { Kind }
 import ./calendar { Pattern }
 import ./flights { Change, Exception, Problem }
+import ./halls { Hall }
 import ./repeats { Repeating }
 import ./shifts { Shift }
 import ./timetable { EmptyDates, Season, Timetable, plan }
@@ -93,9 +94,122 @@ fn expect_order(season: Season, timetable: Timetable) {
   expect timetable.peaks.map(peak => peak.shift) == season.shifts.map(shift => shift.name)
 }
 
+// A departure and the positions in the hall of the belts that it holds.
+data Held { flown: Flown, period: Belt, first: Int, last: Int }
+
+fn held_from(season: Season, flown: Flown, first: Int) -> Held {
+  period = model_belt(season, flown)
+  Held { flown, period, first, last: first + period.count - 1 }
+}
+
+type ModelHall { season: Season, hall: Hall, closed: List<Set<time.Date>>, held: List<Held> = [] }
+
+fn ModelHall.is_clear_of(self, next: Held, others: [Held]) -> Bool {
+  clearing = 1m * @hall.clear_minutes
+  not others.any(
+    it => max(it.first, next.first) <= min(it.last, next.last)
+      and max(it.period.opens, next.period.opens)
+        < min(it.period.closes, next.period.closes) + clearing
+  )
+}
+
+fn ModelHall.fits(self, next: Held) -> Bool {
+  for position in next.first..=next.last {
+    belt = @hall.belts.get(position) else return false
+    if belt.kinds is some(kinds) and not kinds.has(next.flown.kind) { return false }
+    for date in time.date(next.period.opens).through(time.date(next.period.closes - 1m)) {
+      if @closed[position].has(date) { return false }
+    }
+  }
+
+  @is_clear_of(next, @held)
+}
+
+fn ModelHall.place(edit self, take group: List<Flown>) {
+  loop {
+    var best = List<Held>()
+    for first in 0..@hall.belts.size {
+      var taken = List<Held>()
+      for flown in group {
+        next = held_from(@season, flown, first)
+        if @fits(next) and @is_clear_of(next, taken) { taken.push(next) }
+      }
+
+      if taken.size > best.size { best = taken }
+    }
+
+    if best.is_empty() { return }
+    group.retain(flown => not best.any(it => it.flown == flown))
+    @held.append(best)
+  }
+}
+
+// `flown` is what the message has left.
+fn ModelHall.follow(edit self, message: Exception, flown: [Flown]) {
+  (flight, pattern) = subject(message)
+  dates = Set.of(dates_of(pattern))
+  freed = @held.filter(it => it.flown.flight == flight and dates.has(it.flown.date))
+  @held.retain(it => it.flown.flight != flight or not dates.has(it.flown.date))
+
+  named = flown.filter(it => it.flight == flight and dates.has(it.date)).sorted_by(it => it.date)
+  var group = List<Flown>()
+  for departure in named {
+    if not @season.kinds.any(it => it.name == departure.kind) { continue }
+    again = freed
+      .first_where(it => it.flown.date == departure.date)
+      .map(it => held_from(@season, departure, it.first))
+    if again is some(kept) and @fits(kept) { @held.push(kept) } else { group.push(departure) }
+  }
+
+  @place(group)
+}
+
+fn period_line(label: Str, period: Belt) -> Text {
+  line(time.date(period.opens), label, period.opens, period.closes)
+}
+
+fn expect_belt_plan(season: Season, timetable: Timetable) {
+  hall = season.hall else {
+    expect timetable.belt_plan is none and timetable.unplaced is none
+    return
+  }
+
+  closed = hall.belts.map(belt => Set.of(belt.closed.flat_map(it => dates_of(it))))
+  var model = ModelHall { season, hall, closed }, flown = List<Flown>()
+  for message in season.schedules.map(it => Exception.add(it)) + season.exceptions {
+    expect receive(edit flown, message) is none
+    model.follow(message, flown)
+  }
+
+  placed = timetable.belt_plan else panic("a hall has a belt plan")
+  expect lines(placed, it => "{it.belt} {it.flight} {it.opens.minutes} {it.closes.minutes}")
+    == model.held
+      .flat_map(
+        it => hall.belts[it.first..it.last + 1].map(
+          belt => period_line("{belt.name} {it.flown.flight}", it.period)
+        )
+      )
+      .sorted()
+
+  unplaced = timetable.unplaced else panic("a hall has a list of what it can't take")
+  with_belts = Set.of(model.held.map(it => (it.flown.flight, it.flown.date)))
+  flown.retain(it => not with_belts.has((it.flight, it.date)))
+  expect lines(unplaced, it => "{it.flight} {it.opens.minutes} {it.closes.minutes}")
+    == flown.map(it => period_line(it.flight, model_belt(season, it))).sorted()
+
+  expect unplaced.map(it => (it.value.flight, it.dates.first, it.value.opens.minutes)).is_sorted()
+  expect placed
+    .map(it => {
+      position = hall.belts.find_where(belt => belt.name == it.value.belt) else panic("it's a belt")
+      (position, it.value.opens.minutes, it.value.flight, it.dates.first, it.value.closes.minutes)
+    })
+    .is_sorted()
+}
+
 fn expect_timetable(season: Season, flown: [Flown]) {
   timetable = plan(season)
   expect_order(season, timetable)
+  expect_belt_plan(season, timetable)
 
   open = flown.map(it => model_belt(season, it))
   expect lines(timetable.periods, it => "{it.flight} {it.opens.minutes} {it.closes.minutes}")

@@ -101,8 +101,8 @@ test "a short, crowded season matches the model's" (
 
 const season_days = 31 * 7
 
-// Draws the parts of a full-length season that begins on `first`.
-type Drafter { rng: Rng, first: Day }
+// Draws the parts of a season that begins on `first`.
+type Drafter { rng: Rng, first: Day, days: Int = season_days }
 
 fn Drafter.one_of<T: Copy>(edit self, items: [T]) -> T { items[@rng.below(items.size)] }
 
@@ -122,7 +122,7 @@ fn Drafter.departs(edit self) -> Time {
 
 fn Drafter.dates(edit self, lengths: [Int]) -> Pattern {
   length = @one_of(lengths)
-  first = @first + @rng.below(season_days - length + 1)
+  first = @first + @rng.below(@days - length + 1)
   var flags = [true; 7]
   if @rng.chance(0.6) {
     for edit flag in flags { flag = @rng.chance(0.5) }
@@ -167,18 +167,18 @@ fn Drafter.kind(edit self, name: Text) -> Kind {
 }
 
 // The names count down, so that their order isn't the hall's.
-fn Drafter.belt(edit self, position: Int) -> Belt {
+fn Drafter.belt(edit self, position: Int, closures: [Int]) -> Belt {
   Belt {
     name: "B{12 - position}",
     kinds: if @rng.chance(0.3) { List.filled_by(2, _ => @one_of(kind_names)) } else { none },
-    closed: List.filled_by(@rng.below(3), _ => @dates([1, 10, 60])),
+    closed: List.filled_by(@rng.below(3), _ => @dates(closures)),
   }
 }
 
-fn Drafter.hall(edit self) -> Hall {
+fn Drafter.hall(edit self, closures: [Int]) -> Hall {
   Hall {
     clear_minutes: @one_of([0, 1, 15, 60, 240]),
-    belts: List.filled_by(@one_of([1, 2, 3, 4, 7]), position => @belt(position)),
+    belts: List.filled_by(@one_of([1, 2, 3, 4, 7]), position => @belt(position, closures)),
   }
 }
 
@@ -192,7 +192,7 @@ fn full_season(first: Day, seed: Int) -> Season {
     kinds: kind_names.map(name => drafter.kind(name)),
     peak_dates: List.filled_by(3, _ => drafter.dates([1, 10, 60])),
     shifts: starts.map(minutes => Shift { name: "s{minutes}", starts: Time { minutes } }),
-    hall: if drafter.rng.chance(0.8) { drafter.hall() } else { none },
+    hall: if drafter.rng.chance(0.8) { drafter.hall([1, 10, 60]) } else { none },
   }
 }
 
@@ -222,6 +222,52 @@ test "a season with ranges at and just over the limit matches the model's" (seed
 
   expect_model(season)
 }
+
+// Twelve flights compete for the hall over two weeks. Times are on the quarter hour, so that gaps
+// are often just the clearing time, and a flight's own periods may meet.
+fn crowded_hall(seed: Int) -> Season {
+  var drafter = Drafter { rng: random.new(seed), first: on("1969-12-25"), days: 14 }
+  var season = Season {
+    schedules: List.filled_by(12, number => drafter.crowding(number, [7, 14])),
+    kinds: kind_names.map(name => {
+      opens_before = drafter.one_of([60, 180, 300, 1425, 1440, 2820])
+      Kind {
+        name,
+        opens_before,
+        peak_opens_before: opens_before + 60,
+        belts: drafter.one_of([1, 1, 2, 3]),
+      }
+    }),
+    peak_dates: [drafter.dates([1, 7])],
+    shifts: [Shift { name: "day", starts: Time { minutes: 360 } }],
+    hall: drafter.hall([1, 3]),
+  }
+
+  var corrections = List<Exception>()
+  for _ in 0..30 {
+    Schedule { flight, dates, kind, departs } = drafter.crowding(drafter.rng.below(12), [1, 3, 14])
+    season.exceptions.push(match drafter.rng.below(6) {
+      0 => :add(Schedule { flight, dates, kind, departs })
+      1 => :cancel(Cancellation { flight, dates })
+      2 => :change(Change { flight, dates, kind })
+      3 => {
+        corrections.push(:change(Change { flight, dates, kind }))
+        :change(Change { flight, dates, kind: "unlisted" })
+      }
+      else => :change(Change { flight, dates, departs })
+    })
+  }
+
+  season.exceptions.append(corrections)
+  season
+}
+
+fn Drafter.crowding(edit self, number: Int, lengths: [Int]) -> Schedule {
+  departs = Time { minutes: @rng.below(96) * 15 + @one_of([-1440, 0, 0, 1440]) }
+  Schedule { flight: "F{number}", dates: @dates(lengths), kind: @one_of(kind_names), departs }
+}
+
+test "a crowded hall matches the model's" (seed: Int) { expect_model(crowded_hall(seed)) }
 
 // A full-length season, without the parts that the command would refuse.
 pub fn valid_season(seed: Int) -> Season {
