@@ -1,14 +1,44 @@
 // Lists the hall's bookings as patterns, belt by belt.
 import ./belts { Period }
 import ./bookings { Bookings }
-import ./calendar { Time }
+import ./calendar { Day, Time }
 import ./flights { Name }
-import ./repeats { Dated, Repeating, fold }
+import ./halls { has_distinct_belts }
+import ./repeats { Dated, Repeating, fold, is_compact, occurrences, times_listed }
 
 // A period on one of its belts, without its date.
 pub data BeltOpening { belt: Name, flight: Name, opens: Time, closes: Time }
 
+// Whether the row has the period's flight and times, on the date that it opens.
+pub spec fn shows(row: BeltOpening, day: Day, period: Period) -> Bool {
+  row.flight == period.flight
+    and 0 <= row.opens.minutes < 24 * 60
+    and day * 24 * 60 + row.opens.minutes == period.opens
+    and day * 24 * 60 + row.closes.minutes == period.closes
+}
+
+// Whether this is the period's first belt, or one of those directly after it that it needs.
+pub spec fn holds(booked: Bookings, period: Period, belt: Name) -> Bool {
+  booked.first_belts.get(period) is some(first) and any position, it in booked.hall.belts {
+    it.name == belt and first <= position < first + period.belts
+  }
+}
+
+// The patterns give each period once on each belt that it holds, and nothing else.
+pub spec fn lists_bookings(
+  patterns: [Repeating<BeltOpening>],
+  periods: [Period],
+  booked: Bookings,
+) -> Bool {
+  every day: Day, row: BeltOpening {
+    occurrences(patterns, day, row)
+      == periods.count(period => shows(row, day, period) and holds(booked, period, row.belt))
+  }
+}
+
 fn on_belt(period: Period, belt: Name) -> Dated<BeltOpening> {
+  claim result.value.belt == belt and shows(result.value, result.day, period)
+
   Dated { day, value } = period.dated()
   Dated {
     day,
@@ -16,16 +46,54 @@ fn on_belt(period: Period, belt: Name) -> Dated<BeltOpening> {
   }
 }
 
-pub fn belt_plan(periods: [Period], booked: Bookings) -> List<Repeating<BeltOpening>> {
+fn rows_of(period: Period, booked: Bookings) -> List<Dated<BeltOpening>> {
+  proved require has_distinct_belts(booked.hall)
+
+  claim every day: Day, row: BeltOpening {
+    times_listed(result, day, row)
+      == Int(shows(row, day, period) and holds(booked, period, row.belt))
+  }
+
+  first = booked.first_belts.get(period) else return []
   var rows = List<Dated<BeltOpening>>()
-  for period in periods {
-    first = booked.first_belts.get(period) else continue
-    rows.append(booked.hall.belts[first..first + period.belts].map(it => on_belt(period, it.name)))
+  for position in first..first + period.belts {
+    invariant every day: Day, row: BeltOpening {
+      times_listed(rows, day, row) == Int(
+        shows(row, day, period)
+          and any done in first..position { booked.hall.belts[done].name == row.belt }
+      )
+    }
+
+    rows.push(on_belt(period, booked.hall.belts[position].name))
+  }
+
+  rows
+}
+
+pub fn belt_plan(periods: [Period], booked: Bookings) -> List<Repeating<BeltOpening>> {
+  proved require has_distinct_belts(booked.hall)
+
+  claim lists_bookings(result, periods, booked)
+  claim is_compact(result)
+
+  var rows = List<Dated<BeltOpening>>()
+  for done, period in periods {
+    invariant every day: Day, row: BeltOpening {
+      times_listed(rows, day, row)
+        == periods[..done].count(it => shows(row, day, it) and holds(booked, it, row.belt))
+    }
+
+    rows.append(rows_of(period, booked))
   }
 
   var positions = Map<Name, Size>()
   for position, belt in booked.hall.belts { positions[belt.name] = position }
-  fold(rows).sorted_by(it => {
+  prove every belt in booked.hall.belts { positions.has(belt.name) }
+  patterns = fold(rows)
+  prove every it in patterns { occurrences(patterns, it.dates.first, it.value) > 0 }
+  prove every it in patterns { positions.has(it.value.belt) }
+  patterns.sorted_by(it => {
+    prove positions.has(it.value.belt)
     position = positions.get(it.value.belt) else panic("a booked belt is in the hall")
     (position, it.value.opens.minutes, it.value.flight[..], it.dates.first, it.value.closes.minutes)
   })

@@ -31,12 +31,17 @@ pub Problem is Shown {
   }
 }
 
+pub spec fn has_distinct_belts(hall: Hall) -> Bool {
+  every i, belt in hall.belts {
+    every j in 0..i { hall.belts[j].name != belt.name }
+  }
+}
+
 pub spec fn is_hall(hall: Hall, kinds: [Kind]) -> Bool {
-  not hall.belts.is_empty() and every i, belt in hall.belts {
-    (every j in 0..i { hall.belts[j].name != belt.name })
-      and if belt.kinds is some(served) {
-        not served.is_empty() and every name in served { kinds.any(kind => kind.name == name) }
-      }
+  not hall.belts.is_empty() and has_distinct_belts(hall) and every belt in hall.belts {
+    if belt.kinds is some(served) {
+      not served.is_empty() and every name in served { kinds.any(kind => kind.name == name) }
+    }
   }
 }
 

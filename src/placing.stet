@@ -1,8 +1,8 @@
 // Decides which belts each departure gets.
 import ./belts { Kind, Period }
-import ./bookings { Bookings }
+import ./bookings { Bookings, can_take }
 import ./calendar { Day, Pattern }
-import ./flights { Exception, Flights, Schedule }
+import ./flights { Exception, Flights, Name, Schedule, amended, is_accepted, names, scheduled }
 import ./halls { ClearMinutes, Hall }
 import ./timelines { Timeline, span_of }
 
@@ -14,12 +14,29 @@ pub fn place(
   kinds: [Kind],
   peak_dates: [Pattern],
 ) -> Bookings {
+  claim succeeds == flights.is_consistent(schedules, exceptions)
+  claim if succeeds { result.hall == hall }
+
   var booked = Bookings(hall), departures = Flights([], [])
-  for schedule in schedules {
+  for done, schedule in schedules {
+    invariant booked.hall == hall
+    invariant every flight: Name, day: Day {
+      departures.departure(flight, day) == scheduled(schedules[..done], flight, day)
+    }
+
+    invariant every i in 0..done { is_accepted(schedules[..i], [], :add(schedules[i])) }
+
     apply(edit booked, edit departures, :add(schedule), kinds, peak_dates)
   }
 
-  for exception in exceptions {
+  for done, exception in exceptions {
+    invariant booked.hall == hall
+    invariant every flight: Name, day: Day {
+      departures.departure(flight, day) == amended(schedules, exceptions[..done], flight, day)
+    }
+
+    invariant every i in 0..done { is_accepted(schedules, exceptions[..i], exceptions[i]) }
+
     apply(edit booked, edit departures, exception, kinds, peak_dates)
   }
 
@@ -35,6 +52,13 @@ fn apply(
   kinds: [Kind],
   peak_dates: [Pattern],
 ) {
+  // Only the departures that it names gain, lose or change belts.
+  claim every period: Period {
+    if not names(exception, period.flight, period.utc_day) {
+      booked.first_belts.get(period) == (old booked).first_belts.get(period)
+    }
+  }
+
   before = named_periods(departures, exception, kinds, peak_dates)
   departures.apply(exception)
   rebook(edit booked, before, named_periods(departures, exception, kinds, peak_dates))
@@ -42,6 +66,14 @@ fn apply(
 
 // Both lists are of one flight. A departure keeps its first belt if it still fits there.
 fn rebook(edit booked: Bookings, before: [Period], after: [Period]) {
+  claim booked.hall == old booked.hall
+  claim every period: Period {
+    if not after.has(period) {
+      booked.first_belts.get(period)
+        == if before.has(period) { none } else { (old booked).first_belts.get(period) }
+    }
+  }
+
   var former = Map<Day, Size>()
   for period in before {
     if booked.free(period) is some(first) { former[period.utc_day] = first }
@@ -64,6 +96,8 @@ fn named_periods(
   kinds: [Kind],
   peak_dates: [Pattern],
 ) -> List<Period> {
+  claim every period in result { names(exception, period.flight, period.utc_day) }
+
   (flight, dates) = (exception.flight(), exception.dates())
   by_day = departures.by_name.get(flight) else return []
   var periods = List<Period>()
@@ -82,6 +116,18 @@ data Candidate { first: Size, fitting: List<Size> }
 // Gives as much of the group as it can to one first belt, and then does the same with the rest.
 // Belts only fill up meanwhile, so a period that doesn't fit somewhere is never tried there again.
 fn place_group(edit booked: Bookings, group: [Period]) {
+  claim booked.hall == old booked.hall
+  claim every period: Period {
+    if not group.has(period) or (old booked).first_belts.has(period) {
+      booked.first_belts.get(period) == (old booked).first_belts.get(period)
+    }
+  }
+
+  // A period is only left without belts if it fits nowhere.
+  claim every period in group {
+    booked.first_belts.has(period) or every first: Size { not can_take(booked, period, first) }
+  }
+
   var is_placed = List.filled(group.size, false)
   var candidates = List.filled_by(booked.hall.belts.size, first => Candidate {
     first,
@@ -89,23 +135,80 @@ fn place_group(edit booked: Bookings, group: [Period]) {
   })
 
   while not candidates.is_empty() {
-    for edit it in candidates {
-      first = it.first
-      it.fitting.retain(at => not is_placed[at] and booked.fits(group[at], first))
+    invariant is_placed.size == group.size
+    invariant every it in candidates {
+      every at in it.fitting { at < group.size }
     }
 
-    candidates.retain(it => not it.fitting.is_empty())
+    invariant every at, period in group {
+      if is_placed[at] { booked.first_belts.has(period) }
+    }
+
+    invariant every at, period in group {
+      every first: Size {
+        if not booked.first_belts.has(period) and can_take(booked, period, first) {
+          any it in candidates { it.first == first and it.fitting.has(at) }
+        }
+      }
+    }
+
+    narrow(edit candidates, booked, group, is_placed)
 
     // On a tie, this finds the earliest belt.
     best = candidates.find_max_by(it => count_taken(group, it.fitting, booked.hall.clear_minutes))
       else break
     chosen = candidates.remove(best)
-    for at in chosen.fitting { is_placed[at] = booked.book(group[at], chosen.first) }
+    spec earlier = booked
+    for done, at in chosen.fitting {
+      invariant every period: Period {
+        if earlier.first_belts.has(period) { booked.first_belts.has(period) }
+      }
+
+      invariant every period: Period, first: Size {
+        if can_take(booked, period, first) { can_take(earlier, period, first) }
+      }
+
+      invariant every tried in chosen.fitting[..done] {
+        booked.first_belts.has(group[tried]) or not can_take(booked, group[tried], chosen.first)
+      }
+
+      is_placed[at] = booked.book(group[at], chosen.first)
+    }
   }
+}
+
+// Drops the periods that are placed or no longer fit, and the candidates that have none left.
+fn narrow(edit candidates: List<Candidate>, booked: Bookings, group: [Period], is_placed: [Bool]) {
+  proved require is_placed.size == group.size
+  proved require every it in candidates {
+    every at in it.fitting { at < group.size }
+  }
+
+  claim candidates.size <= old candidates.size
+  claim every it in candidates {
+    every at in it.fitting { at < group.size }
+  }
+
+  claim every was in old candidates {
+    every at in was.fitting {
+      if not is_placed[at] and can_take(booked, group[at], was.first) {
+        any it in candidates { it.first == was.first and it.fitting.has(at) }
+      }
+    }
+  }
+
+  for edit it in candidates {
+    first = it.first
+    it.fitting.retain(at => not is_placed[at] and booked.fits(group[at], first))
+  }
+
+  candidates.retain(it => not it.fitting.is_empty())
 }
 
 // How many of these periods one belt takes, in order, since they may be too close to each other.
 fn count_taken(group: [Period], fitting: [Size], clear_minutes: ClearMinutes) -> Size {
+  proved require every at in fitting { at < group.size }
+
   var taken = Timeline()
   for at in fitting {
     span = span_of(group[at])

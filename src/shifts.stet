@@ -2,7 +2,7 @@
 import ./belts { BeltCount, Minute, Period }
 import ./calendar { Day, Time, minutes_per_day }
 import ./flights { Name }
-import ./repeats { Dated }
+import ./repeats { Dated, times_listed }
 
 pub type StartTime = Time where 0 <= it.minutes < minutes_per_day, "must be from 00:00 to 23:59"
 
@@ -121,6 +121,10 @@ pub spec fn times_cut(pieces: [Load], day: Day, value: Piece) -> Int {
 }
 
 pub fn without_belts(take pieces: List<Load>) -> List<Dated<Piece>> {
+  claim every day: Day, value: Piece {
+    times_listed(result, day, value) == times_cut(old pieces, day, value)
+  }
+
   var dated = List<Dated<Piece>>()
   dated.reserve(pieces.size)
   for piece in take pieces { dated.push(Dated { day: piece.day, value: piece.value }) }

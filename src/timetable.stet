@@ -4,8 +4,9 @@ must only panic explicitly
 part timetable_rules
 
 import json { Json }
-import ./belt_plans { BeltOpening, belt_plan }
+import ./belt_plans { BeltOpening, belt_plan, lists_bookings }
 import ./belts { Kind, Opening, Period }
+import ./bookings { Bookings }
 import ./calendar { Day, Pattern, all_days, date }
 import ./flights { Exception, Flights, Name, Schedule, amended }
 import ./halls { Hall }
@@ -52,10 +53,22 @@ pub fn plan(season: Season) -> Timetable {
     any periods: List<Period>, roster: Roster {
       roster.shifts == season.shifts
         and has_one_period_per_departure(season, periods)
-        and lists_periods(result, periods)
+        and lists_periods(result.periods, periods)
         and lists_pieces(result, periods, roster)
         and has_season_peaks(result, periods, roster)
         and has_daily_peaks(result, periods, roster)
+    }
+  }
+
+  claim if succeeds {
+    if season.hall is some(hall) {
+      any periods: List<Period>, booked: Bookings {
+        booked.hall == hall
+          and has_one_period_per_departure(season, periods)
+          and lists_belts(result, periods, booked)
+      }
+    } else {
+      result.belt_plan is none and result.unplaced is none
     }
   }
 
@@ -125,11 +138,12 @@ fn check_not_empty(dates: Pattern) {
 }
 
 fn summarize(periods: [Period], roster: Roster) -> Timetable {
-  claim lists_periods(result, periods)
+  claim lists_periods(result.periods, periods)
   claim lists_pieces(result, periods, roster)
   claim has_season_peaks(result, periods, roster)
   claim has_daily_peaks(result, periods, roster)
   claim has_compact_patterns(result)
+  claim result.belt_plan is none and result.unplaced is none
   claim every period in periods {
     every minute in period.opens..period.closes { has_staffed_belt(result, period.flight, minute) }
   }
@@ -177,6 +191,9 @@ fn summarize(periods: [Period], roster: Roster) -> Timetable {
 }
 
 fn fold_periods(periods: [Period]) -> List<Repeating<Opening>> {
+  claim lists_periods(result, periods)
+  claim is_compact(result)
+
   fold(periods.map(period => period.dated()))
     .sorted_by(it => (it.value.flight[..], it.dates.first, it.value.opens.minutes))
 }

@@ -45,9 +45,9 @@ spec fn has_one_period_per_departure(season: Season, periods: [Period]) -> Bool 
 }
 
 // The patterns give each period on the date that it opens, and nothing else.
-spec fn lists_periods(timetable: Timetable, periods: [Period]) -> Bool {
+spec fn lists_periods(patterns: [Repeating<Opening>], periods: [Period]) -> Bool {
   every day: Day, opening: Opening {
-    occurrences(timetable.periods, day, opening)
+    occurrences(patterns, day, opening)
       == times_listed(periods.map(period => period.dated()), day, opening)
   }
 }
@@ -58,6 +58,15 @@ spec fn lists_pieces(timetable: Timetable, periods: [Period], roster: Roster) ->
     occurrences(timetable.pieces, day, piece)
       == periods.count(period => is_piece_of(roster, period, day, piece))
   }
+}
+
+// Each period is on all the belts that it holds, or else is listed as having none. What may be held
+// is claimed of the type Bookings.
+spec fn lists_belts(timetable: Timetable, periods: [Period], booked: Bookings) -> Bool {
+  timetable.belt_plan is some(placed)
+    and lists_bookings(placed, periods, booked)
+    and timetable.unplaced is some(unplaced)
+    and lists_periods(unplaced, periods.filter(period => not booked.first_belts.has(period)))
 }
 
 spec fn has_season_peaks(timetable: Timetable, periods: [Period], roster: Roster) -> Bool {
@@ -107,6 +116,8 @@ spec fn has_daily_peaks(timetable: Timetable, periods: [Period], roster: Roster)
 spec fn has_compact_patterns(timetable: Timetable) -> Bool {
   is_compact(timetable.periods)
     and is_compact(timetable.pieces)
+    and (if timetable.belt_plan is some(placed) { is_compact(placed) })
+    and (if timetable.unplaced is some(unplaced) { is_compact(unplaced) })
     and every peak in timetable.peaks { is_compact(peak.by_date) }
 }
 
