@@ -3,7 +3,7 @@ import ./belts { Period }
 import ./bookings { Bookings }
 import ./calendar { Day, Time }
 import ./flights { Name }
-import ./halls { has_distinct_belts }
+import ./halls { Hall, has_distinct_belts }
 import ./repeats { Dated, Repeating, fold, is_compact, occurrences, times_listed }
 
 // A period on one of its belts, without its date.
@@ -34,6 +34,20 @@ pub spec fn lists_bookings(
     occurrences(patterns, day, row)
       == periods.count(period => shows(row, day, period) and holds(booked, period, row.belt))
   }
+}
+
+// Loaders who follow the plan never find a belt in use, or still being cleared.
+pub spec fn has_no_double_booking(patterns: [Repeating<BeltOpening>], hall: Hall) -> Bool {
+  (every day: Day, row: BeltOpening { occurrences(patterns, day, row) <= 1 })
+    and every day: Day, row: BeltOpening, next_day: Day, next: BeltOpening {
+      next_opens = (next_day - day) * 24 * 60 + next.opens.minutes
+      if occurrences(patterns, day, row) > 0
+          and occurrences(patterns, next_day, next) > 0
+          and next.belt == row.belt
+          and row.opens.minutes <= next_opens < row.closes.minutes + hall.clear_minutes {
+        next_day == day and next == row
+      }
+    }
 }
 
 fn on_belt(period: Period, belt: Name) -> Dated<BeltOpening> {
@@ -72,9 +86,13 @@ fn rows_of(period: Period, booked: Bookings) -> List<Dated<BeltOpening>> {
 
 pub fn belt_plan(periods: [Period], booked: Bookings) -> List<Repeating<BeltOpening>> {
   proved require has_distinct_belts(booked.hall)
+  proved require every period: Period { periods.count_of(period) <= 1 }
 
   claim lists_bookings(result, periods, booked)
   claim is_compact(result)
+  claim has_no_double_booking(result, booked.hall) by {
+    never_double_booked(result, periods, booked)
+  }
 
   var rows = List<Dated<BeltOpening>>()
   for done, period in periods {
@@ -97,4 +115,35 @@ pub fn belt_plan(periods: [Period], booked: Bookings) -> List<Repeating<BeltOpen
     position = positions.get(it.value.belt) else panic("a booked belt is in the hall")
     (position, it.value.opens.minutes, it.value.flight[..], it.dates.first, it.value.closes.minutes)
   })
+}
+
+proof fn never_double_booked(
+  patterns: [Repeating<BeltOpening>],
+  periods: [Period],
+  booked: Bookings,
+) {
+  require has_distinct_belts(booked.hall), lists_bookings(patterns, periods, booked)
+  require every period: Period { periods.count_of(period) <= 1 }
+
+  claim has_no_double_booking(patterns, booked.hall)
+
+  prove every one: Period, other: Period, belt: Name {
+    if holds(booked, one, belt)
+        and holds(booked, other, belt)
+        and one.opens <= other.opens < one.closes + booked.hall.clear_minutes {
+      one == other
+    }
+  }
+
+  prove every day: Day, row: BeltOpening { occurrences(patterns, day, row) <= 1 } by {
+    if periods.first_where(it => shows(row, day, it) and holds(booked, it, row.belt))
+        is some(only) {
+      count_same(
+        periods,
+        it => shows(row, day, it) and holds(booked, it, row.belt),
+        it => it == only,
+      )
+      prove periods.count_of(only) <= 1
+    }
+  }
 }

@@ -236,6 +236,10 @@ pub fn periods_of(flights: Flights, kinds: [Kind], peak_dates: [Pattern]) -> Lis
     }
   }
 
+  claim if succeeds {
+    every period: Period { result.count_of(period) <= 1 }
+  }
+
   var kinds_by_name = Map<Name, Kind>()
   for done, kind in kinds {
     invariant has_distinct_names(kinds[..done])
@@ -267,6 +271,8 @@ pub fn periods_of(flights: Flights, kinds: [Kind], peak_dates: [Pattern]) -> Lis
         }
     }
 
+    invariant every period: Period { periods.count_of(period) <= 1 }
+
     spec earlier = periods
     spec var served = SpecMap<Day, Departure>()
     for day, departure in departures {
@@ -292,6 +298,9 @@ pub fn periods_of(flights: Flights, kinds: [Kind], peak_dates: [Pattern]) -> Lis
       }
 
       invariant earlier.is_prefix_of(periods)
+      invariant every listed: Period {
+        periods.count_of(listed) <= Int(listed.flight != flight or served.has(listed.utc_day))
+      }
 
       kind =
         kinds_by_name.get(departure.kind) else fail Problem.unknown_kind(flight, departure.kind)

@@ -4,7 +4,7 @@ must only panic explicitly
 part timetable_rules
 
 import json { Json }
-import ./belt_plans { BeltOpening, belt_plan, lists_bookings }
+import ./belt_plans { BeltOpening, belt_plan, has_no_double_booking, lists_bookings }
 import ./belts { Kind, Opening, Period }
 import ./bookings { Bookings }
 import ./calendar { Day, Pattern, all_days, date }
@@ -70,6 +70,10 @@ pub fn plan(season: Season) -> Timetable {
     } else {
       result.belt_plan is none and result.unplaced is none
     }
+  }
+
+  claim if succeeds and season.hall is some(hall) and result.belt_plan is some(placed) {
+    has_no_double_booking(placed, hall)
   }
 
   claim if succeeds { has_compact_patterns(result) }
