@@ -111,7 +111,6 @@ pub fn belt_plan(periods: [Period], booked: Bookings) -> List<Repeating<BeltOpen
   prove every it in patterns { occurrences(patterns, it.dates.first, it.value) > 0 }
   prove every it in patterns { positions.has(it.value.belt) }
   patterns.sorted_by(it => {
-    prove positions.has(it.value.belt)
     position = positions.get(it.value.belt) else panic("a booked belt is in the hall")
     (position, it.value.opens.minutes, it.value.flight[..], it.dates.first, it.value.closes.minutes)
   })
@@ -143,7 +142,6 @@ proof fn never_double_booked(
         it => shows(row, day, it) and holds(booked, it, row.belt),
         it => it == only,
       )
-      prove periods.count_of(only) <= 1
     }
   }
 }

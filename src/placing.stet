@@ -135,11 +135,6 @@ fn place_group(edit booked: Bookings, group: [Period]) {
   })
 
   while not candidates.is_empty() {
-    invariant is_placed.size == group.size
-    invariant every it in candidates {
-      every at in it.fitting { at < group.size }
-    }
-
     invariant every at, period in group {
       if is_placed[at] { booked.first_belts.has(period) }
     }

@@ -179,7 +179,6 @@ fn summarize(periods: [Period], roster: Roster) -> Timetable {
   timetable = Timetable {
     periods: fold_periods(periods),
     pieces: piece_patterns.sorted_by(it => {
-      prove starts.has(it.value.shift)
       shift_start = starts.get(it.value.shift) else panic("a piece's shift is on the roster")
       (shift_start, it.value.flight[..], it.dates.first, it.value.opens.minutes)
     }),
@@ -188,6 +187,11 @@ fn summarize(periods: [Period], roster: Roster) -> Timetable {
 
   prove every it in timetable.periods {
     occurrences(timetable.periods, it.dates.first, it.value) > 0
+  }
+
+  // Dropping the belts, folding and sorting lose no piece.
+  prove every day: Day, piece: Piece {
+    occurrences(timetable.pieces, day, piece) == times_cut(pieces, day, piece)
   }
 
   prove every piece in pieces { occurrences(timetable.pieces, piece.day, piece.value) > 0 }
