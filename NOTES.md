@@ -2,7 +2,11 @@
 
 ## Open questions
 
-None.
+- **What should happen when a departure doesn't fit on the belt that's named for it?** The belt may be
+  taken, be closed, not serve its kind or have too few belts after it. The ticket says only that the
+  departure takes it, which would break rule 7, or rule 9 if another departure were moved away. For
+  now those rules win: just the departures that don't fit get another belt, by the usual rules, and
+  only the belt plan shows it. Would you rather have them left without a belt, or the season refused?
 
 ## Rules that must always hold
 
@@ -21,12 +25,15 @@ None.
    - A schedule or an `add` that spans more than 731 dates, counting both ends, whatever its weekdays
      and whatever is canceled later.
    - An `opens_before` or a `peak_opens_before` of more than 2880 minutes, even in an unused kind.
-   - A `change` with neither `departs` nor `kind`. A null counts as left out.
+   - A `change` with none of `departs`, `kind` and `belt`. A null counts as left out.
+   - A `belt` that isn't one of the hall's, or in a season with no hall, whatever is canceled later.
 7. No belt of the hall has two departures closer than the clearing time, a kind that it doesn't
    serve, or a departure while it's closed.
 8. Expanding "Belt plan" and "Without a belt" gives every period exactly once: on all the neighboring
    belts that it needs, or without a belt.
 9. Applying an exception changes the belts of only the departures that it names.
+10. Naming a belt changes no period, piece or peak.
+11. A season that gives no `belt` gets exactly the output that it got before belts could be named.
 
 ## Other rules
 
@@ -40,7 +47,15 @@ None.
 - A group is placed in the order of the UTC dates that its departures are listed under, even where
   `+1` or `-1` makes them leave in another order.
 - A departure that loses its belts to an unlisted kind, or to a period outside the calendar, has no
-  former belt when a later `change` mends it. It's placed with that change's group.
+  former belt when a later `change` mends it, even if one was named for it. It's placed with that
+  change's group.
+- A departure takes the `belt` that its schedule, `add` or `change` gives as its first belt, if it
+  fits there. Schedules that give one are placed before the others, in the order listed.
+- Every schedule's named belt is tried before any departure that missed its own is given another, so
+  one clash doesn't cost a third flight its named belt. Those that missed still come before the
+  schedules that give no `belt`.
+- A `change` tries its `belt` for all of its departures first. One that doesn't fit there keeps its
+  former belt if it can. A later `change` with no `belt` doesn't remember that one was named.
 - A null `hall`, or a belt's null `kinds`, counts as left out. `kinds` may name a kind twice, and
   closed dates may overlap.
 - A kind that no belt serves, or that takes more belts than the hall has, is no mistake. Its
@@ -49,7 +64,7 @@ None.
 - Patterns need not be the fewest possible. Two schedules for one flight can come back as three.
 - The limit of 731 dates is on each range, and not on the season. A `cancel`, a `change` and peak
   dates may be of any length, and take no longer for it.
-- A `change` may give the time or the kind that the departure already has.
+- A `change` may give the time, the kind or the belt that the departure already has.
 - `23:30+1` is the next day, but `23:30+01` is refused, since that's how a time zone is written.
 - Weekdays are a list, as in `137`, or all seven places, as in `1.3...7`, with dots or spaces for the
   gaps. Ticks, as in `1111111` or `..1....`, and ranges, as in `1..5`, are refused.
