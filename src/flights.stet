@@ -22,12 +22,25 @@ pub type DepartureTime = Time
 
 pub data Departure { kind: Name, departs: DepartureTime }
 
-pub data Schedule { flight: Name, dates: Pattern, kind: Name, departs: DepartureTime }
+// `belt` is the first belt that the planner wants for these departures.
+pub data Schedule {
+  flight: Name,
+  dates: Pattern,
+  kind: Name,
+  departs: DepartureTime,
+  belt: Name? = none,
+}
 
 pub data Cancellation { flight: Name, dates: Pattern }
 
 // What's left out stays as it was.
-pub data Change { flight: Name, dates: Pattern, kind: Name? = none, departs: DepartureTime? = none }
+pub data Change {
+  flight: Name,
+  dates: Pattern,
+  kind: Name? = none,
+  departs: DepartureTime? = none,
+  belt: Name? = none,
+}
 
 pub type Exception = cancel(Cancellation) | change(Change) | add(Schedule)
 
@@ -46,6 +59,14 @@ pub fn Exception.dates(self) -> Pattern {
     :cancel(cancellation) => cancellation.dates
     :change(change) => change.dates
     :add(schedule) => schedule.dates
+  }
+}
+
+pub fn Exception.belt(self) -> Name? {
+  match self {
+    :cancel(_) => none
+    :change(change) => change.belt
+    :add(schedule) => schedule.belt
   }
 }
 
@@ -70,7 +91,7 @@ pub Problem is Shown {
           + "may span at most {max_schedule_dates} dates"
       :empty_change(flight, dates) =>
         "the change of {flight} from {date(dates.first)} to {date(dates.last)} (UTC) on days "
-          + "{dates.weekdays} needs `departs` or `kind`"
+          + "{dates.weekdays} needs `departs`, `kind` or `belt`"
     }
   }
 }
@@ -83,10 +104,12 @@ pub spec fn has_no_long_range(schedules: [Schedule], exceptions: [Exception]) ->
     }
 }
 
-// Each change gives a time or a kind, though it may be the one that the departure already has.
+// Each change gives a time, a kind or a belt, though it may be one that the departure already has.
 pub spec fn has_no_empty_change(exceptions: [Exception]) -> Bool {
   every exception in exceptions {
-    if exception is :change(change) { change.departs is not none or change.kind is not none }
+    if exception is :change(change) {
+      change.departs is not none or change.kind is not none or change.belt is not none
+    }
   }
 }
 
@@ -112,7 +135,7 @@ fn check_range(schedule: Schedule) {
 
 // A change with nothing in it has most likely lost its new time.
 fn check_gives_something(change: Change) {
-  if change.departs is none and change.kind is none {
+  if change.departs is none and change.kind is none and change.belt is none {
     fail Problem.empty_change(change.flight, change.dates)
   }
 }

@@ -1,7 +1,7 @@
 // The baggage hall: its belts, and what each of them may be used for. Its dates are local.
 import ./belts { Kind, Period }
 import ./calendar { Day, Pattern, minutes_per_day }
-import ./flights { Name }
+import ./flights { Exception, Name, Schedule }
 
 // The least time between two periods on one belt.
 pub type ClearMinutes = Int where 0 <= it <= 240
@@ -17,6 +17,8 @@ pub type Problem =
   | repeated_belt(belt: Name)
   | no_kinds(belt: Name)
   | unlisted_kind(belt: Name, kind: Name)
+  | unknown_belt(flight: Name, belt: Name)
+  | no_hall(flight: Name, belt: Name)
 
 pub Problem is Shown {
   fn text(self) -> Text {
@@ -27,6 +29,8 @@ pub Problem is Shown {
         "the belt {belt} has empty `kinds`: list some, or leave it out to serve all"
       :unlisted_kind(belt, kind) =>
         "the belt {belt} serves the kind {kind}, which isn't in the season's `kinds`"
+      :unknown_belt(flight, belt) => "{flight} is given the belt {belt}, which isn't in the hall"
+      :no_hall(flight, belt) => "{flight} is given the belt {belt}, but the season has no hall"
     }
   }
 }
@@ -60,6 +64,41 @@ pub fn check(hall: Hall, kinds: [Kind]) {
       if not kinds.any(kind => kind.name == name) { fail Problem.unlisted_kind(belt.name, name) }
     }
   }
+}
+
+pub spec fn has_belt(hall: Hall?, name: Name) -> Bool {
+  hall is some(given) and any belt in given.belts { belt.name == name }
+}
+
+// Each `belt` that a schedule, an addition or a change gives is one of the hall's.
+pub spec fn has_named_belts(hall: Hall?, schedules: [Schedule], exceptions: [Exception]) -> Bool {
+  (every schedule in schedules {
+    if schedule.belt is some(name) { has_belt(hall, name) }
+  })
+    and every exception in exceptions {
+      match exception {
+        :add(added) => if added.belt is some(name) { has_belt(hall, name) }
+        :change(change) => if change.belt is some(name) { has_belt(hall, name) }
+        :cancel(_) => true
+      }
+    }
+}
+
+pub fn check_named_belts(hall: Hall?, schedules: [Schedule], exceptions: [Exception]) {
+  claim succeeds == has_named_belts(hall, schedules, exceptions)
+
+  for schedule in schedules {
+    if schedule.belt is some(name) { check_has_belt(hall, schedule.flight, name) }
+  }
+
+  for exception in exceptions {
+    if exception.belt() is some(name) { check_has_belt(hall, exception.flight(), name) }
+  }
+}
+
+fn check_has_belt(hall: Hall?, flight: Name, name: Name) {
+  given = hall else fail Problem.no_hall(flight, name)
+  if not given.belts.any(belt => belt.name == name) { fail Problem.unknown_belt(flight, name) }
 }
 
 // Whether the belt serves the period's kind, and is closed on no date that has a minute of it.

@@ -211,6 +211,56 @@ test "a hall with a mistake is refused, and the message says which" with scenari
   })
 }
 
+// The two flights, with a further member in EK1's schedule and at most one exception of that
+// flight.
+fn with_belt(member: Str, exception: Str = "") -> Text {
+  week = `"flight": "EK1", "dates": {"from": "2027-06-07", "to": "2027-06-13"}`
+  exceptions = if exception.is_empty() { "" } else { "\{{week}, {exception}}" }
+  two_flights
+    .replace(`"08:00",`, "\"08:00\", {member},")
+    .replace(`"shifts"`, "\"exceptions\": [{exceptions}], \"shifts\"")
+}
+
+test "a belt that isn't in the hall is refused, even for canceled departures" with scenarios {
+  with_tool(() => {
+    (unknown, left_out) = (`"belt": "B9"`, `"belt": null`)
+    for season in [
+      with_belt(unknown),
+      with_belt(unknown, `"action": "cancel"`),
+      with_belt(left_out, `"action": "change", "belt": "B9"`),
+    ] {
+      expect run_command("", input: season)
+        == refusal("EK1 is given the belt B9, which isn't in the hall")
+    }
+
+    added = with_belt(left_out, `"action": "add", "kind": "wide", "departs": "14:00", "belt": "B9"`)
+    expect run_command(
+      "",
+      input: added.replace(`[{"flight": "EK1", "dates"`, `[{"flight": "EK3", "dates"`),
+    ) == refusal("EK3 is given the belt B9, which isn't in the hall")
+  })
+}
+
+test "a belt is refused in a season with no hall" with scenarios {
+  with_tool(() => {
+    season = with_belt(`"belt": "B1"`).cut_text(`,"hall"`).0 + "}"
+    expect run_command("", input: season)
+      == refusal("EK1 is given the belt B1, but the season has no hall")
+    expect run_command("", input: season.replace(`"B1"`, "null")).exit_code == 0
+  })
+}
+
+test "a null belt counts as left out" with scenarios {
+  with_tool(() => {
+    left_out = `"belt": null`
+    expect run_command("", input: with_belt(left_out)) == run_command("", input: two_flights)
+    expect run_command("", input: with_belt(left_out, `"action": "change", "belt": null`))
+      == refusal(
+        "the change of EK1 from 2027-06-07 to 2027-06-13 (UTC) on days 1234567 needs `departs`, `kind` or `belt`"
+      )
+  })
+}
+
 test "a clearing time or a number of belts is refused just outside its range" with scenarios {
   with_tool(() => {
     for wrong in [": -1", ": 241"] {

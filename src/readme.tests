@@ -88,3 +88,16 @@ test "a hall with a mistake is refused in a season that's built in code" {
   backwards = Belt { ..belt, closed: [june(2, 1)] }
   expect plan(with_hall([backwards])) fails EmptyDates { dates: june(2, 1) }
 }
+
+test "a belt that the season doesn't have is refused in a season that's built in code" {
+  var season = with_hall([Belt { name: "B1" }])
+  first = season.schedules[0]
+  match each(0..3) {
+    0 => season.schedules[0].belt = "b1"
+    1 => season.exceptions.push(:add(Schedule { ..first, dates: june(4, 4), belt: "b1" }))
+    else => season.exceptions.push(:change(Change { flight: "EK1", dates: june(1, 1), belt: "b1" }))
+  }
+
+  expect plan(season) fails HallProblem.unknown_belt("EK1", "b1")
+  expect plan(Season { ..season, hall: none }) fails HallProblem.no_hall("EK1", "b1")
+}

@@ -144,7 +144,7 @@ fn Drafter.schedule(edit self, lengths: [Int]) -> Schedule {
 }
 
 fn Drafter.exception(edit self) -> Exception {
-  Schedule { flight, dates, kind, departs } = @schedule([1, 1, 8, 30, 100])
+  Schedule { flight, dates, kind, departs, belt: _ } = @schedule([1, 1, 8, 30, 100])
   match @rng.below(5) {
     0 => :add(Schedule { flight, dates, kind, departs })
     1 => :cancel(Cancellation { flight, dates })
@@ -245,7 +245,8 @@ fn crowded_hall(seed: Int) -> Season {
 
   var corrections = List<Exception>()
   for _ in 0..30 {
-    Schedule { flight, dates, kind, departs } = drafter.crowding(drafter.rng.below(12), [1, 3, 14])
+    Schedule { flight, dates, kind, departs, belt: _ } =
+      drafter.crowding(drafter.rng.below(12), [1, 3, 14])
     season.exceptions.push(match drafter.rng.below(6) {
       0 => :add(Schedule { flight, dates, kind, departs })
       1 => :cancel(Cancellation { flight, dates })

@@ -152,10 +152,17 @@ test "the limit is given for a belt time that can't even be read" {
     == `"kinds[0]": needs closes_before < opens_before <= peak_opens_before`
 }
 
-test "a change that gives neither a time nor a kind is refused" {
-  rest = each("", `, "departs": null`, `, "kind": null`, `, "departs": null, "kind": null`)
+test "a change that gives no time, kind or belt is refused" {
+  rest = each(
+    "",
+    `, "departs": null`,
+    `, "kind": null`,
+    `, "departs": null, "kind": null`,
+    `, "belt": null`,
+    `, "departs": null, "kind": null, "belt": null`,
+  )
   expect refusal(() => planned(exceptions: change(`{"from": "2027-05-01"}`, rest)))
-    == "the change of EK1 from 2027-05-01 to 2027-05-01 (UTC) on days 1234567 needs `departs` or `kind`"
+    == "the change of EK1 from 2027-05-01 to 2027-05-01 (UTC) on days 1234567 needs `departs`, `kind` or `belt`"
 }
 
 test "a change may give the time or the kind that the departure already has" {

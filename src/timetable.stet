@@ -103,6 +103,7 @@ pub fn plan(season: Season) -> Timetable {
   belts.check_opening_times(season.kinds)
   roster = Roster(season.shifts)
   if season.hall is some(hall) { halls.check(hall, season.kinds) }
+  halls.check_named_belts(season.hall, season.schedules, season.exceptions)
   departures = Flights(season.schedules, season.exceptions)
   periods = belts.periods_of(departures, season.kinds, season.peak_dates)
   prove has_one_period_per_departure(season, periods)

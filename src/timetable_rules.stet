@@ -8,6 +8,7 @@ spec fn can_be_planned(season: Season) -> Bool {
     and belts.has_no_long_belt_time(season.kinds)
     and shifts.is_roster(season.shifts)
     and (if season.hall is some(hall) { halls.is_hall(hall, season.kinds) })
+    and halls.has_named_belts(season.hall, season.schedules, season.exceptions)
     and flights.is_consistent(season.schedules, season.exceptions)
     and belts.has_distinct_names(season.kinds)
     and every flight: Name, day: Day {

@@ -36,7 +36,7 @@ forever='{"from": "2027-03-28", "to": "9999-12-31"}'
 refused 'needs a `to`' '{"from": "2027-03-29", "days": "135"}' 180
 refused 'at most 731 dates' "$forever" 180
 refused 'at most 2880 minutes' "$summer" 1000000000
-refused 'needs `departs` or `kind`' "$summer" 180 \
+refused 'needs `departs`, `kind` or `belt`' "$summer" 180 \
   '{"action": "change", "flight": "F1", "dates": {"from": "2027-05-01"}}'
 
 # Half of the flights are changed, and the rest canceled, until the calendar ends.
