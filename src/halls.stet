@@ -101,6 +101,14 @@ fn check_has_belt(hall: Hall?, flight: Name, name: Name) {
   if not given.belts.any(belt => belt.name == name) { fail Problem.unknown_belt(flight, name) }
 }
 
+pub fn Hall.position_of(self, name: Name) -> Size {
+  proved require has_belt(self, name)
+
+  claim result < @belts.size and @belts[result].name == name
+
+  @belts.find_where(belt => belt.name == name) else panic("a named belt is in the hall")
+}
+
 // Whether the belt serves the period's kind, and is closed on no date that has a minute of it.
 pub spec fn suits(belt: Belt, period: Period) -> Bool {
   (if belt.kinds is some(served) { served.has(period.kind) }) and every dates in belt.closed {

@@ -2,11 +2,11 @@
 import ./belts { Kind, Period }
 import ./bookings { Bookings, can_take }
 import ./calendar { Day, Pattern }
-import ./flights { Exception, Flights, Name, Schedule, amended, is_accepted, names, scheduled }
-import ./halls { ClearMinutes, Hall }
+import ./flights { Exception, Flights, Name, Schedule, amended, is_accepted, names }
+import ./halls { ClearMinutes, Hall, has_named_belts }
 import ./timelines { Timeline, span_of }
 
-// Places each schedule in turn, as if there were no exceptions, and then takes those in order.
+// Places the schedules, as if there were no exceptions, and then takes those in order.
 pub fn place(
   hall: Hall,
   schedules: [Schedule],
@@ -14,21 +14,13 @@ pub fn place(
   kinds: [Kind],
   peak_dates: [Pattern],
 ) -> Bookings {
+  proved require has_named_belts(hall, schedules, exceptions)
+
   claim succeeds == flights.is_consistent(schedules, exceptions)
   claim if succeeds { result.hall == hall }
 
-  var booked = Bookings(hall), departures = Flights([], [])
-  for done, schedule in schedules {
-    invariant booked.hall == hall
-    invariant every flight: Name, day: Day {
-      departures.departure(flight, day) == scheduled(schedules[..done], flight, day)
-    }
-
-    invariant every i in 0..done { is_accepted(schedules[..i], [], :add(schedules[i])) }
-
-    apply(edit booked, edit departures, :add(schedule), kinds, peak_dates)
-  }
-
+  var departures = Flights(schedules, [])
+  var booked = place_schedules(hall, schedules, departures, kinds, peak_dates)
   for done, exception in exceptions {
     invariant booked.hall == hall
     invariant every flight: Name, day: Day {
@@ -38,6 +30,34 @@ pub fn place(
     invariant every i in 0..done { is_accepted(schedules, exceptions[..i], exceptions[i]) }
 
     apply(edit booked, edit departures, exception, kinds, peak_dates)
+  }
+
+  booked
+}
+
+// Schedules that name a belt come first. Each of them tries its belt before any other is chosen, so
+// that a departure which doesn't fit on its own can't take one that's named for a later flight.
+fn place_schedules(
+  hall: Hall,
+  schedules: [Schedule],
+  departures: Flights,
+  kinds: [Kind],
+  peak_dates: [Pattern],
+) -> Bookings {
+  claim result.hall == hall
+
+  var booked = Bookings(hall), missed = List<List<Period>>()
+  for schedule in schedules {
+    name = schedule.belt else continue
+    group = named_periods(departures, :add(schedule), kinds, peak_dates)
+    missed.push(book_on(edit booked, group, hall.position_of(name)))
+  }
+
+  for group in missed { place_group(edit booked, group) }
+  for schedule in schedules {
+    if schedule.belt is none {
+      place_group(edit booked, named_periods(departures, :add(schedule), kinds, peak_dates))
+    }
   }
 
   booked
@@ -61,11 +81,13 @@ fn apply(
 
   before = named_periods(departures, exception, kinds, peak_dates)
   departures.apply(exception)
-  rebook(edit booked, before, named_periods(departures, exception, kinds, peak_dates))
+  after = named_periods(departures, exception, kinds, peak_dates)
+  rebook(edit booked, before, after, exception.belt().map(name => booked.hall.position_of(name)))
 }
 
-// Both lists are of one flight. A departure keeps its first belt if it still fits there.
-fn rebook(edit booked: Bookings, before: [Period], after: [Period]) {
+// Both lists are of one flight. A departure takes the first belt that's `wanted` if it fits there,
+// or else keeps its own if it still fits there.
+fn rebook(edit booked: Bookings, before: [Period], after: [Period], wanted: Size?) {
   claim booked.hall == old booked.hall
   claim every period: Period {
     if not after.has(period) {
@@ -79,13 +101,24 @@ fn rebook(edit booked: Bookings, before: [Period], after: [Period]) {
     if booked.free(period) is some(first) { former[period.utc_day] = first }
   }
 
+  missed = if wanted is some(first) { book_on(edit booked, after, first) } else { copy after }
   var others = List<Period>()
-  for period in after {
+  for period in missed {
     if former.get(period.utc_day) is some(first) and booked.book(period, first) { continue }
     others.push(period)
   }
 
   place_group(edit booked, others)
+}
+
+// Gives this first belt to each period that fits there, in order, and returns the others.
+fn book_on(edit booked: Bookings, group: [Period], first: Size) -> List<Period> {
+  var missed = List<Period>()
+  for period in group {
+    if not booked.book(period, first) { missed.push(period) }
+  }
+
+  missed
 }
 
 // The periods of the departures that the exception names, in date order. A departure has none while
