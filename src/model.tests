@@ -144,6 +144,35 @@ fn ModelHall.place(edit self, take group: List<Flown>) {
   }
 }
 
+// Returns the departures that don't fit on the belt that the message gives, or all if it gives
+// none.
+fn ModelHall.try_named(edit self, message: Exception, group: [Flown]) -> List<Flown> {
+  name = match message {
+    :add(schedule) => schedule.belt
+    :change(change) => change.belt
+    :cancel(_) => none
+  }
+
+  first = @hall.belts.find_where(belt => belt.name == name) else return copy group
+  var missed = List<Flown>()
+  for flown in group {
+    next = held_from(@season, flown, first)
+    if @fits(next) { @held.push(next) } else { missed.push(flown) }
+  }
+
+  missed
+}
+
+// The message's departures that can hold a belt, in date order.
+fn ModelHall.group_of(self, message: Exception, flown: [Flown]) -> List<Flown> {
+  (flight, pattern) = subject(message)
+  dates = Set.of(dates_of(pattern))
+  flown
+    .filter(it => it.flight == flight and dates.has(it.date))
+    .filter(it => @season.kinds.any(kind => kind.name == it.kind))
+    .sorted_by(it => it.date)
+}
+
 // `flown` is what the message has left.
 fn ModelHall.follow(edit self, message: Exception, flown: [Flown]) {
   (flight, pattern) = subject(message)
@@ -151,10 +180,9 @@ fn ModelHall.follow(edit self, message: Exception, flown: [Flown]) {
   freed = @held.filter(it => it.flown.flight == flight and dates.has(it.flown.date))
   @held.retain(it => it.flown.flight != flight or not dates.has(it.flown.date))
 
-  named = flown.filter(it => it.flight == flight and dates.has(it.date)).sorted_by(it => it.date)
+  missed = @try_named(message, @group_of(message, flown))
   var group = List<Flown>()
-  for departure in named {
-    if not @season.kinds.any(it => it.name == departure.kind) { continue }
+  for departure in missed {
     again = freed
       .first_where(it => it.flown.date == departure.date)
       .map(it => held_from(@season, departure, it.first))
@@ -176,7 +204,16 @@ fn expect_belt_plan(season: Season, timetable: Timetable) {
 
   closed = hall.belts.map(belt => Set.of(belt.closed.flat_map(it => dates_of(it))))
   var model = ModelHall { season, hall, closed }, flown = List<Flown>()
-  for message in season.schedules.map(it => Exception.add(it)) + season.exceptions {
+  for schedule in season.schedules { expect receive(edit flown, :add(schedule)) is none }
+
+  var waiting = List<List<Flown>>()
+  for schedule in season.schedules.filter(it => it.belt is not none)
+      + season.schedules.filter(it => it.belt is none) {
+    waiting.push(model.try_named(:add(schedule), model.group_of(:add(schedule), flown)))
+  }
+
+  for group in waiting { model.place(group) }
+  for message in season.exceptions {
     expect receive(edit flown, message) is none
     model.follow(message, flown)
   }

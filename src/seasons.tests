@@ -3,12 +3,12 @@ import random { Rng }
 import time
 import ./belts { BeltCount, Kind }
 import ./calendar { Day, Pattern, Time, Weekdays }
-import ./flights { Cancellation, Change, Exception, Flights, Schedule }
+import ./flights { Cancellation, Change, Exception, Flights, Name, Schedule }
 import ./halls { Belt, Hall }
 import ./model { expect_model }
 import ./samples { on }
 import ./shifts { Shift }
-import ./timetable { Season }
+import ./timetable { Season, plan }
 
 // There are few flights, dates and times, so that they often meet.
 type Flight = a | b | c
@@ -269,6 +269,49 @@ fn Drafter.crowding(edit self, number: Int, lengths: [Int]) -> Schedule {
 }
 
 test "a crowded hall matches the model's" (seed: Int) { expect_model(crowded_hall(seed)) }
+
+// Names a belt in about half of the schedules, additions and changes, whether or not they fit
+// there. Some are named by a further change that gives nothing else.
+fn with_named_belts(take season: Season, seed: Int) -> Season {
+  belt_names = season.hall?.belts.map(belt => belt.name) else return season
+  var rng = random.new(seed)
+  for edit schedule in season.schedules {
+    if rng.chance(0.5) { schedule.belt = rng.choice(belt_names) }
+  }
+
+  var exceptions = List<Exception>()
+  for exception in season.exceptions {
+    belt: Name? = if rng.chance(0.5) { rng.choice(belt_names) } else { none }
+    match exception {
+      :add(schedule) => exceptions.push(:add(Schedule { ..schedule, belt }))
+      :cancel(_) => exceptions.push(exception)
+      :change(change) if belt is not none and rng.chance(0.5) => exceptions += [
+        exception,
+        :change(Change { flight: change.flight, dates: change.dates, belt }),
+      ]
+      :change(change) => exceptions.push(:change(Change { ..change, belt }))
+    }
+  }
+
+  season.exceptions = exceptions
+  season
+}
+
+test "a crowded hall with named belts matches the model's" (seed: Int) {
+  expect_model(with_named_belts(crowded_hall(seed), seed))
+}
+
+test "a 31-week season with named belts matches the model's" (seed: Int) {
+  expect_model(with_named_belts(full_season(on("2027-03-28"), seed), seed))
+}
+
+test "naming belts changes no period, piece or peak" (seed: Int) {
+  season = valid_season(seed)
+  (named, unnamed) = (plan(with_named_belts(season, seed)), plan(season))
+  expect named.periods == unnamed.periods
+  expect named.pieces == unnamed.pieces
+  expect named.peaks == unnamed.peaks
+}
 
 // A full-length season, without the parts that the command would refuse.
 pub fn valid_season(seed: Int) -> Season {
