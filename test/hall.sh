@@ -1,16 +1,18 @@
 #!/bin/sh
 # Runs the built program, $PROGRAM, on a hub's summer of 550 daily flights with 1,100 exceptions, in
-# a hall that's large enough and in ones that are too small.
+# a hall that's large enough and in ones that are too small, and with belts named by the planner.
 set -eu
 
 # Prints the season, given its number of belts and its usual belt time. Every tenth flight takes two
 # belts. Every ninth belt serves only wide flights, and every seventh closes for good in October.
+# With a third argument of 1, half of the schedules and of the changes name a belt, fitting or not.
 season() {
-  awk -v belts="$1" -v minutes="$2" 'BEGIN {
+  awk -v belts="$1" -v minutes="$2" -v named="${3:-0}" 'BEGIN {
     printf "{\"schedules\": ["
     for (i = 0; i < 550; i++) {
       printf "%s{\"flight\": \"F%d\", \"kind\": \"%s\",", i ? "," : "", i, i % 10 ? "wide" : "a380"
       printf "\"departs\": \"%02d:%02d\",", i * 7 % 24, i * 13 % 60
+      if (named && i % 4 < 2) printf "\"belt\": \"B%d\",", belts - i % belts
       printf "\"dates\": {\"from\": \"2027-03-28\", \"to\": \"2027-10-30\"}}\n"
     }
     printf "], \"exceptions\": ["
@@ -19,6 +21,7 @@ season() {
       printf "\"dates\": {\"from\": \"2027-04-%02d\"}},\n", 1 + i % 30
       printf "{\"action\": \"change\", \"flight\": \"F%d\",", i
       printf "\"departs\": \"%02d:%02d\",", i * 11 % 24, i * 17 % 60
+      if (named && i % 2) printf "\"belt\": \"B%d\",", 1 + i * 3 % belts
       printf "\"dates\": {\"from\": \"2027-%02d-%02d\", \"to\": \"9999-12-31\"}}\n", 5 + i % 6, 1 + i % 28
     }
     printf "], \"peak_dates\": [{\"from\": \"2027-07-01\", \"to\": \"2027-07-31\"}], \"kinds\": ["
@@ -63,7 +66,7 @@ placed() {
 }
 
 check() {
-  season "$1" "$2" > season.json
+  season "$1" "$2" "${4:-0}" > season.json
   timeout 30 "$PROGRAM" season.json --format dates > dates
   [ "$(placed)" = "$3" ] || { echo "$1 belts: expected $3 placed, but got $(placed)"; exit 1; }
 }
@@ -72,3 +75,11 @@ check 170 120 all
 check 170 180 some
 check 60 180 some
 check 170 1500 some
+
+# Naming belts leaves the first four tables as they are. F1 names the last belt but one.
+for belts in 170 60; do
+  check "$belts" 180 some 1
+  grep -q "^2027-03-28  B$((belts - 1))  *F1 " dates
+  sed '/^Belt plan$/,$d' dates > named
+  season "$belts" 180 | "$PROGRAM" --format dates | sed '/^Belt plan$/,$d' | cmp - named
+done
