@@ -230,6 +230,39 @@ pub spec fn amended(
   if names(last, flight, day) { outcome(last, before) } else { before }
 }
 
+// The exceptions as they'd be with no belt named, and so without the changes that give nothing
+// else.
+pub spec fn without_belts(exceptions: [Exception]) -> [Exception] {
+  last = exceptions.last() else return []
+  before = without_belts(exceptions[..exceptions.size - 1])
+  match last {
+    :cancel(_) => before + [last]
+    :add(schedule) => before + [Exception.add(Schedule { ..schedule, belt: none })]
+    :change(change) if change.departs is none and change.kind is none => before
+    :change(change) => before + [Exception.change(Change { ..change, belt: none })]
+  }
+}
+
+pub proof fn belts_change_no_departure(
+  schedules: [Schedule],
+  exceptions: [Exception],
+  flight: Name,
+  day: Day,
+) {
+  claim amended(schedules, exceptions, flight, day) == amended(
+    schedules.map(it => Schedule { ..it, belt: none }),
+    without_belts(exceptions),
+    flight,
+    day,
+  )
+
+  if not exceptions.is_empty() {
+    belts_change_no_departure(schedules, exceptions[..exceptions.size - 1], flight, day)
+  } else if not schedules.is_empty() {
+    belts_change_no_departure(schedules[..schedules.size - 1], exceptions, flight, day)
+  }
+}
+
 // Whether each schedule and each exception is accepted after those before it.
 pub spec fn is_consistent(schedules: [Schedule], exceptions: [Exception]) -> Bool {
   (every i, schedule in schedules { is_accepted(schedules[..i], [], :add(schedule)) })

@@ -1,6 +1,6 @@
 // Decides which belts each departure gets.
 import ./belts { Kind, Period }
-import ./bookings { Bookings, can_take }
+import ./bookings { Bookings, can_take, clash, has_belts_for }
 import ./calendar { Day, Pattern }
 import ./flights { Exception, Flights, Name, Schedule, amended, is_accepted, names }
 import ./halls { ClearMinutes, Hall, has_named_belts }
@@ -35,6 +35,22 @@ pub fn place(
   booked
 }
 
+// Whether one of these schedules lists the period's departure, and names the belt at `first`.
+spec fn is_named_for(hall: Hall, schedules: [Schedule], period: Period, first: Size) -> Bool {
+  first < hall.belts.size and any schedule in schedules {
+    names(:add(schedule), period.flight, period.utc_day) and schedule.belt == hall.belts[first].name
+  }
+}
+
+// Whether the period is on a belt that these schedules name for it, or else can't have the one at
+// `first`, because it doesn't suit or another departure that's on its own named belt is in the way.
+spec fn is_honored(booked: Bookings, schedules: [Schedule], period: Period, first: Size) -> Bool {
+  not has_belts_for(booked.hall, period, first) or any other, at in booked.first_belts {
+    is_named_for(booked.hall, schedules, other, at)
+      and (other == period or clash(booked.hall, period, first, other, at))
+  }
+}
+
 // Schedules that name a belt come first. Each of them tries its belt before any other is chosen, so
 // that a departure which doesn't fit on its own can't take one that's named for a later flight.
 fn place_schedules(
@@ -44,17 +60,51 @@ fn place_schedules(
   kinds: [Kind],
   peak_dates: [Pattern],
 ) -> Bookings {
+  proved require has_named_belts(hall, schedules, [])
+
   claim result.hall == hall
 
+  // A named belt is never lost to a flight that's listed later, or that named none.
+  claim every i, schedule in schedules {
+    if schedule.belt is some(name) {
+      every period in named_periods(departures, :add(schedule), kinds, peak_dates) {
+        is_honored(result, schedules[..i + 1], period, hall.position_of(name))
+      }
+    }
+  }
+
   var booked = Bookings(hall), missed = List<List<Period>>()
-  for schedule in schedules {
+  for done, schedule in schedules {
+    invariant booked.hall == hall
+    invariant every period, first in booked.first_belts {
+      is_named_for(hall, schedules[..done], period, first)
+    }
+
+    invariant every i, earlier in schedules[..done] {
+      if earlier.belt is some(name) {
+        every period in named_periods(departures, :add(earlier), kinds, peak_dates) {
+          is_honored(booked, schedules[..i + 1], period, hall.position_of(name))
+        }
+      }
+    }
+
     name = schedule.belt else continue
     group = named_periods(departures, :add(schedule), kinds, peak_dates)
     missed.push(book_on(edit booked, group, hall.position_of(name)))
   }
 
-  for group in missed { place_group(edit booked, group) }
+  spec named = booked
+  for group in missed {
+    invariant booked.hall == hall
+    invariant every period, first in named.first_belts { booked.first_belts.get(period) == first }
+
+    place_group(edit booked, group)
+  }
+
   for schedule in schedules {
+    invariant booked.hall == hall
+    invariant every period, first in named.first_belts { booked.first_belts.get(period) == first }
+
     if schedule.belt is none {
       place_group(edit booked, named_periods(departures, :add(schedule), kinds, peak_dates))
     }
@@ -72,6 +122,8 @@ fn apply(
   kinds: [Kind],
   peak_dates: [Pattern],
 ) {
+  proved require if exception.belt() is some(name) { halls.has_belt(booked.hall, name) }
+
   // Only the departures that it names gain, lose or change belts.
   claim every period: Period {
     if not names(exception, period.flight, period.utc_day) {
@@ -96,23 +148,82 @@ fn rebook(edit booked: Bookings, before: [Period], after: [Period], wanted: Size
     }
   }
 
+  // Once it's freed, a departure only misses the wanted belt if that doesn't suit, or if another is
+  // in the way that was already there or that got the wanted belt itself.
+  claim if wanted is some(first) {
+    every period in after {
+      if before.has(period) or not (old booked).first_belts.has(period) {
+        booked.first_belts.get(period) == first
+          or not has_belts_for(booked.hall, period, first)
+          or any other, at in booked.first_belts {
+            other != period
+              and clash(booked.hall, period, first, other, at)
+              and (at == first
+                or (not before.has(other) and (old booked).first_belts.get(other) == at))
+          }
+      }
+    }
+  }
+
   var former = Map<Day, Size>()
-  for period in before {
+  for done, period in before {
+    invariant booked.hall == old booked.hall
+    invariant every other: Period {
+      booked.first_belts.get(other)
+        == if before[..done].has(other) { none } else { (old booked).first_belts.get(other) }
+    }
+
     if booked.free(period) is some(first) { former[period.utc_day] = first }
   }
 
   missed = if wanted is some(first) { book_on(edit booked, after, first) } else { copy after }
+  spec named = booked
+  prove if wanted is some(first) {
+    every period in after {
+      if before.has(period) or not (old booked).first_belts.has(period) {
+        named.first_belts.get(period) == first
+          or (not named.first_belts.has(period) and not can_take(named, period, first))
+      }
+    }
+  }
+
+  prove every other, at in named.first_belts {
+    wanted == at or (not before.has(other) and (old booked).first_belts.get(other) == at)
+  }
+
   var others = List<Period>()
   for period in missed {
+    invariant every held, first in named.first_belts { booked.first_belts.get(held) == first }
+    invariant every other in others { after.has(other) }
+    invariant every other: Period {
+      if not after.has(other) {
+        booked.first_belts.get(other) == named.first_belts.get(other)
+      }
+    }
+
     if former.get(period.utc_day) is some(first) and booked.book(period, first) { continue }
     others.push(period)
   }
 
   place_group(edit booked, others)
+  prove every held, first in named.first_belts { booked.first_belts.get(held) == first }
 }
 
 // Gives this first belt to each period that fits there, in order, and returns the others.
 fn book_on(edit booked: Bookings, group: [Period], first: Size) -> List<Period> {
+  claim booked.hall == old booked.hall
+  claim every period in result { group.has(period) }
+  claim every period: Period {
+    booked.first_belts.get(period) == (old booked).first_belts.get(period)
+      or (group.has(period)
+        and not (old booked).first_belts.has(period)
+        and booked.first_belts.get(period) == first)
+  }
+
+  claim every period in group {
+    booked.first_belts.has(period) or (result.has(period) and not can_take(booked, period, first))
+  }
+
   var missed = List<Period>()
   for period in group {
     if not booked.book(period, first) { missed.push(period) }

@@ -45,6 +45,23 @@ spec fn has_one_period_per_departure(season: Season, periods: [Period]) -> Bool 
   }
 }
 
+// Naming belts changes no period. `plan` claims its pieces and peaks of the periods and shifts
+// alone.
+pub proof fn belts_change_no_period(named: Season, plain: Season, periods: [Period]) {
+  require plain.schedules == named.schedules.map(it => Schedule { ..it, belt: none })
+  require plain.exceptions == flights.without_belts(named.exceptions)
+  require plain.kinds == named.kinds, plain.peak_dates == named.peak_dates
+
+  claim has_one_period_per_departure(named, periods) == has_one_period_per_departure(plain, periods)
+
+  prove every flight: Name, day: Day {
+    amended(named.schedules, named.exceptions, flight, day)
+      == amended(plain.schedules, plain.exceptions, flight, day)
+  } by {
+    flights.belts_change_no_departure(named.schedules, named.exceptions, flight, day)
+  }
+}
+
 // The patterns give each period on the date that it opens, and nothing else.
 spec fn lists_periods(patterns: [Repeating<Opening>], periods: [Period]) -> Bool {
   every day: Day, opening: Opening {
