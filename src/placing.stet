@@ -22,7 +22,6 @@ pub fn place(
   var departures = Flights(schedules, [])
   var booked = place_schedules(hall, schedules, departures, kinds, peak_dates)
   for done, exception in exceptions {
-    invariant booked.hall == hall
     invariant every flight: Name, day: Day {
       departures.departure(flight, day) == amended(schedules, exceptions[..done], flight, day)
     }
@@ -167,7 +166,6 @@ fn rebook(edit booked: Bookings, before: [Period], after: [Period], wanted: Size
 
   var former = Map<Day, Size>()
   for done, period in before {
-    invariant booked.hall == old booked.hall
     invariant every other: Period {
       booked.first_belts.get(other)
         == if before[..done].has(other) { none } else { (old booked).first_belts.get(other) }

@@ -175,6 +175,8 @@ fn summarize(periods: [Period], roster: Roster) -> Timetable {
   shift_peaks = roster.shifts.map(shift => peak_of(loads, shift.name))
   piece_patterns = fold(shifts.without_belts(loads))
   prove every it in piece_patterns { times_cut(pieces, it.dates.first, it.value) > 0 }
+
+  // So the sort below always finds a piece's shift.
   prove every it in piece_patterns { starts.has(it.value.shift) }
 
   timetable = Timetable {
