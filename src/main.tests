@@ -12,6 +12,8 @@ const summer: Str = embed "../examples/summer.json"
 const summer_tables: Str = embed "../examples/summer.txt"
 const hall: Str = embed "../examples/hall.json"
 const hall_tables: Str = embed "../examples/hall.txt"
+const named: Str = embed "../examples/named.json"
+const named_tables: Str = embed "../examples/named.txt"
 
 fn with_tool(scene: fn()) {
   scenarios.run(main, autostart: false, files: [("summer.json", summer)], scene)
@@ -27,6 +29,12 @@ test "the example's tables are printed, from a file or from standard input" with
 test "a hall's two tables follow the others" with scenarios {
   with_tool(() => {
     expect run_command("", input: hall) == CommandResult { stdout: hall_tables }
+  })
+}
+
+test "the example's named belts are in its belt plan" with scenarios {
+  with_tool(() => {
+    expect run_command("", input: named) == CommandResult { stdout: named_tables }
   })
 }
 
