@@ -2,6 +2,7 @@
 import server/scenarios { CommandResult, run_command, start_command }
 import ./belt_plans { BeltOpening }
 import ./belts { Opening }
+import ./flights { Cancellation, Change }
 import ./repeats { Dated, Repeating, expand }
 import ./samples { at, dates, on }
 import ./seasons { valid_season }
@@ -281,6 +282,40 @@ test "a clearing time or a number of belts is refused just outside its range" wi
 
     for (usual, limit) in [(": 15", ": 0"), (": 15", ": 240"), (": 2}", ": 1}"), (": 2}", ": 8}")] {
       expect run_command("", input: two_flights.replace(usual, limit)).exit_code == 0
+    }
+  })
+}
+
+// EK1 alone, with an exception on the 9th for each step, which is a new time or "cancel".
+fn retimed(departs: Str, steps: Str) -> Season {
+  var season = json.decode_strict<Season>(two_flights.replace("08:00", departs))
+  season.schedules.truncate(1)
+  ninth = dates("2027-06-09", "2027-06-09")
+  for step in steps.words() {
+    season.exceptions.push(match step {
+      "cancel" => :cancel(Cancellation { flight: "EK1", dates: ninth })
+      else => :change(Change { flight: "EK1", dates: ninth, departs: at(step) })
+    })
+  }
+
+  season
+}
+
+test "a change of over 12 hours with no +1 or -1 is refused, whatever follows" with scenarios {
+  (departs, steps) = each(
+    ("23:30", "00:15"),
+    ("23:30", "00:15 cancel"),
+    ("23:30", "00:15+1 00:45"),
+    ("00:15", "23:50"),
+    ("08:00", "20:01"),
+  )
+
+  season = retimed(departs, steps)
+  with_tool(() => {
+    for sent in [season, Season { ..season, hall: none }] {
+      expect run_command("", input: json.encode(sent)) == refusal(
+        "a change moves EK1 on 2027-06-09 (UTC) by over 12 hours: put `+1` or `-1` after `departs` for the next or the previous day, or else send a `cancel` and an `add`"
+      )
     }
   })
 }

@@ -141,6 +141,33 @@ test "a changed departure keeps its first belt if it fits, and otherwise moves a
   expect planned.periods.size == 2 and planned.pieces.size == 2 and planned.belt_plan?.size == 3
 }
 
+test "a delay past midnight that has its +1 keeps its belt" {
+  var season = week([daily("EK1", "23:30")])
+  season.exceptions = [retimed("EK1", june(9, 9), "00:15+1")]
+  expect rows(season) == ["B1 EK1 00:30 03:30: 8 9 11 12 13 14", "B1 EK1 01:15 04:15: 10"]
+}
+
+fn canceled(flight: Name, on_dates: Pattern) -> Exception {
+  :cancel(Cancellation { flight, dates: on_dates })
+}
+
+test "a departure may move by 12 hours, or further in steps, with a +1, or by being added again" {
+  var season = week([daily("EK1")])
+  usual = "B1 EK1 09:00 12:00: 7 8 10 11 12 13"
+  season.exceptions = [retimed("EK1", june(9, 9), "20:00")]
+  expect rows(season) == [usual, "B1 EK1 21:00 00:00+1: 9"]
+
+  season.exceptions.push(retimed("EK1", june(9, 9), "20:01"))
+  expect rows(season) == [usual, "B1 EK1 21:01 00:01+1: 9"]
+
+  again = Schedule { ..daily("EK1", "20:01"), dates: june(9, 9) }
+  season.exceptions = [canceled("EK1", june(9, 9)), :add(again)]
+  expect rows(season) == [usual, "B1 EK1 21:01 00:01+1: 9"]
+
+  season.exceptions = [retimed("EK1", june(9, 9), "08:00+1")]
+  expect rows(season) == [usual, "B2 EK1 09:00 12:00: 10"]
+}
+
 test "a freed belt is open to later exceptions, but nothing else is tried again" {
   season = week([daily("EK1"), daily("EK2")], plain_belts(1))
   cancel = Exception.cancel(Cancellation { flight: "EK1", dates: june(9, 9) })
