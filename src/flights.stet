@@ -269,13 +269,29 @@ pub spec fn is_consistent(schedules: [Schedule], exceptions: [Exception]) -> Boo
     and every i, exception in exceptions { is_accepted(schedules, exceptions[..i], exception) }
 }
 
-// An addition may name no departure that's already there, and any other exception has to name one.
+// Whether it's a change to a time with no +1 or -1, over 12 hours from the departure's own.
+pub spec fn is_unclear(exception: Exception, before: Departure?) -> Bool {
+  exception is :change(change)
+    and change.departs is some(departs)
+    and before is some(was)
+    and 0 <= departs.minutes < 24 * 60
+    and not (-12 * 60 <= departs.minutes - was.departs.minutes <= 12 * 60)
+}
+
+// An addition may name no departure that's already there. Any other exception has to name one, and
+// be clear about the day of each.
 pub spec fn is_accepted(schedules: [Schedule], earlier: [Exception], next: Exception) -> Bool {
   names_a_departure = any flight: Name, day: Day {
     names(next, flight, day) and amended(schedules, earlier, flight, day) is not none
   }
 
-  if next is :add(_) { not names_a_departure } else { names_a_departure }
+  is_clear = every flight: Name, day: Day {
+    if names(next, flight, day) {
+      not is_unclear(next, amended(schedules, earlier, flight, day))
+    }
+  }
+
+  if next is :add(_) { not names_a_departure } else { names_a_departure and is_clear }
 }
 
 pub fn Flights.apply(edit self, exception: Exception) {
@@ -283,7 +299,26 @@ pub fn Flights.apply(edit self, exception: Exception) {
     names(exception, flight, day) and (old self).departure(flight, day) is not none
   }
 
-  claim succeeds == if exception is :add(_) { not names_a_departure } else { names_a_departure }
+  spec is_clear = every flight: Name, day: Day {
+    if names(exception, flight, day) {
+      not is_unclear(exception, (old self).departure(flight, day))
+    }
+  }
+
+  claim succeeds
+    == if exception is :add(_) { not names_a_departure } else { names_a_departure and is_clear }
+
+  // A time with no +1 or -1 never puts a departure on one day if the next or the last is nearer.
+  claim if succeeds and exception is :change(_) {
+    every flight: Name, day: Day {
+      if (old self).departure(flight, day) is some(was)
+          and @departure(flight, day) is some(now)
+          and 0 <= now.departs.minutes < 24 * 60 {
+        moved = now.departs.minutes - was.departs.minutes
+        moved.abs() <= min((moved + 24 * 60).abs(), (moved - 24 * 60).abs())
+      }
+    }
+  }
 
   claim every flight: Name, day: Day {
     if not names(exception, flight, day) {
