@@ -26,6 +26,8 @@
      and whatever is canceled later.
    - An `opens_before` or a `peak_opens_before` of more than 2880 minutes, even in an unused kind.
    - A `change` with none of `departs`, `kind` and `belt`. A null counts as left out.
+   - A `change` whose `departs` has no `+1` or `-1`, and is over 12 hours from the time that any
+     departure it names has by then, whatever follows.
    - A `belt` that isn't one of the hall's, or in a season with no hall, whatever is canceled later.
 7. No belt of the hall has two departures closer than the clearing time, a kind that it doesn't
    serve, or a departure while it's closed.

@@ -73,11 +73,15 @@ pub fn Exception.belt(self) -> Name? {
 // Two years with a leap day. A longer range is most likely a mistyped year.
 const max_schedule_dates = 731
 
+// A new time that's further than this from the old one has most likely lost its +1 or -1.
+const max_unmarked_hours = 12
+
 pub type Problem =
   | flies_twice(flight: Name, day: Day)
   | no_departure(flight: Name, dates: Pattern)
   | range_too_long(flight: Name, dates: Pattern)
   | empty_change(flight: Name, dates: Pattern)
+  | unclear_day(flight: Name, day: Day)
 
 pub Problem is Shown {
   fn text(self) -> Text {
@@ -92,6 +96,10 @@ pub Problem is Shown {
       :empty_change(flight, dates) =>
         "the change of {flight} from {date(dates.first)} to {date(dates.last)} (UTC) on days "
           + "{dates.weekdays} needs `departs`, `kind` or `belt`"
+      :unclear_day(flight, day) =>
+        "a change moves {flight} on {date(day)} (UTC) by over {max_unmarked_hours} hours: put `+1` "
+          + "or `-1` after `departs` for the next or the previous day, or else send a `cancel` and "
+          + "an `add`"
     }
   }
 }
@@ -400,6 +408,7 @@ fn Flights.change(edit self, change: Change) {
   }
 
   @check_departs(change.flight, change.dates)
+  check_day_is_clear(change, @by_name[change.flight])
   edit departures = @by_name[change.flight]
   spec before = departures
   for day, edit departure in departures {
@@ -428,4 +437,23 @@ fn Flights.check_departs(self, flight: Name, dates: Pattern) {
   }
 
   fail Problem.no_departure(flight, dates)
+}
+
+fn check_day_is_clear(change: Change, departures: Map<Day, Departure>) {
+  claim fails == any day, departure in departures {
+    change.dates.has(day) and is_unclear(:change(change), departure)
+  }
+
+  departs = change.departs else return
+  if not (0 <= departs.minutes < minutes_per_day) { return }
+
+  var earliest: Day? = none
+  for day, was in departures {
+    moved = (departs.minutes - was.departs.minutes).abs()
+    if moved > max_unmarked_hours * 60 and change.dates.has(day) {
+      earliest = min(day, earliest else day)
+    }
+  }
+
+  if earliest is some(day) { fail Problem.unclear_day(change.flight, day) }
 }

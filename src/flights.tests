@@ -70,6 +70,21 @@ test "an exception that matches no departure is refused" {
   expect Flights([london()], [exception]) fails Problem.no_departure(flight, named)
 }
 
+test "a change of over 12 hours is refused with the earliest such date, whichever was sent first" {
+  earlier = Schedule { ..london(), dates: dates("2027-06-03", "2027-06-04") }
+  near = Schedule { ..london(), dates: dates("2027-06-01", "2027-06-02"), departs: at("21:29") }
+  change = Change {
+    flight: "EK1",
+    dates: dates("2027-06-01", "2027-06-30", "1235"),
+    departs: at("09:29"),
+  }
+
+  expect Flights([london(), earlier, near], [:change(change)]) fails Problem.unclear_day(
+    "EK1",
+    on("2027-06-04"),
+  )
+}
+
 test "every character that a name may hold is printed, and can be seen" {
   for code in 0..=0x10ffff {
     char = Char.of(u32(code)) else continue

@@ -37,6 +37,17 @@ fn receive(edit flown: List<Flown>, message: Exception) -> Problem? {
 
   if first_flown is none and message is not :add(_) { return Problem.no_departure(flight, pattern) }
 
+  if message is :change(change)
+      and change.departs is some(departs)
+      and "{departs}".size == "hh:mm".size {
+    far = flown
+      .filter(it => it.flight == flight and dates.has(it.date))
+      .filter(it => 1m * (departs.minutes - it.minutes).abs() > 12h)
+    if far.map(it => it.date).min() is some(date) {
+      return Problem.unclear_day(flight, date.day_number())
+    }
+  }
+
   match message {
     :add(schedule) => for date in dates {
       flown.push(Flown { flight, date, kind: schedule.kind, minutes: schedule.departs.minutes })

@@ -63,6 +63,14 @@ test "a change that gives nothing is refused in a season that's built in code" {
   expect plan(season) fails FlightProblem.empty_change("EK1", june(1, 1))
 }
 
+test "a change of over 12 hours is refused in a season that's built in code" {
+  var season = three_days()
+  departs = Time { minutes: 20 * 60 + 1 }
+  season.exceptions.push(:change(Change { flight: "EK1", dates: june(1, 3), departs }))
+  first_of_june = june(1, 1).first
+  expect plan(season) fails FlightProblem.unclear_day("EK1", first_of_june)
+}
+
 test "a user can tell the refusals apart" {
   season = three_days()
   expect plan(Season { ..season, peak_dates: [june(2, 1)] }) fails EmptyDates { dates: june(2, 1) }

@@ -20,7 +20,9 @@ season() {
       printf "%s{\"action\": \"cancel\", \"flight\": \"F%d\",", i ? "," : "", i
       printf "\"dates\": {\"from\": \"2027-04-%02d\"}},\n", 1 + i % 30
       printf "{\"action\": \"change\", \"flight\": \"F%d\",", i
-      printf "\"departs\": \"%02d:%02d\",", i * 11 % 24, i * 17 % 60
+      moved = (i * 11 % 24 - i * 7 % 24) * 60 + i * 17 % 60 - i * 13 % 60
+      suffix = (moved > 720) ? "-1" : (moved < -720) ? "+1" : ""
+      printf "\"departs\": \"%02d:%02d%s\",", i * 11 % 24, i * 17 % 60, suffix
       if (named && i % 2) printf "\"belt\": \"B%d\",", 1 + i * 3 % belts
       printf "\"dates\": {\"from\": \"2027-%02d-%02d\", \"to\": \"9999-12-31\"}}\n", 5 + i % 6, 1 + i % 28
     }
