@@ -279,14 +279,14 @@ test "a change names a belt by the UTC date of the departure" {
   expect rows(season) == ["B1 EK1 00:30 03:30: 8 9 11 12 13 14", "B2 EK1 00:30 03:30: 10"]
 }
 
-test "a later change with no belt moves a departure like any other, and doesn't bring it back" {
+test "a later change with no belt moves a departure off its named belt if it must, and back if it can" {
   var season = week([on_belt("EK1", "B3"), Schedule { ..daily("EK2", "11:15"), belt: "B3" }])
-  season.exceptions = [retimed("EK1", june(9, 9), "08:30"), retimed("EK1", june(9, 9), "08:00")]
-  expect rows(season) == [
-    "B1 EK1 09:00 12:00: 9",
-    "B3 EK1 09:00 12:00: 7 8 10 11 12 13",
-    "B3 EK2 12:15 15:15: all week",
-  ]
+  second = "B3 EK2 12:15 15:15: all week"
+  season.exceptions = [retimed("EK1", june(9, 9), "08:30")]
+  expect rows(season) == ["B1 EK1 09:30 12:30: 9", "B3 EK1 09:00 12:00: 7 8 10 11 12 13", second]
+
+  season.exceptions.push(retimed("EK1", june(9, 9), "08:00"))
+  expect rows(season) == ["B3 EK1 09:00 12:00: all week", second]
 }
 
 test "of two schedules that name one belt, the later gets another where they're too close" {
@@ -328,8 +328,27 @@ test "an exception that names a belt in use moves no other flight" {
     == [unmoved[0], "B2 EK3 09:00 12:00: all week", unmoved[1], "- EK4 09:00 12:00: all week"]
 }
 
-test "a belt that's named while the kind is unlisted is forgotten" {
-  var season = week([on_belt("EK1", "B3", "unknown")])
+test "a belt that's named while the kind is unlisted is remembered" {
+  var season = week([on_belt("EK1", "B3", "tba")])
   season.exceptions = [swapped("EK1", june(7, 13), "wide")]
-  expect rows(season) == ["B1 EK1 09:00 12:00: all week"]
+  expect rows(season) == ["B3 EK1 09:00 12:00: all week"]
+}
+
+test "a departure returns to its named belt when its kind fits there again" {
+  var season = week([on_belt("EK1", "B3")])
+  season.exceptions = [swapped("EK1", june(9, 9), "a380")]
+  expect rows(season)
+    == ["B1 EK1 09:00 12:00: 9", "B2 EK1 09:00 12:00: 9", "B3 EK1 09:00 12:00: 7 8 10 11 12 13"]
+
+  season.exceptions.push(swapped("EK1", june(9, 9), "wide"))
+  expect rows(season) == ["B3 EK1 09:00 12:00: all week"]
+}
+
+test "a named belt ends when its departure is canceled" {
+  var season = week([on_belt("EK1", "B3")])
+  season.exceptions = [
+    canceled("EK1", june(9, 9)),
+    :add(Schedule { ..daily("EK1"), dates: june(9, 9) }),
+  ]
+  expect rows(season) == ["B1 EK1 09:00 12:00: 9", "B3 EK1 09:00 12:00: 7 8 10 11 12 13"]
 }
