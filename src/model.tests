@@ -15,7 +15,7 @@ fn dates_of(pattern: Pattern) -> List<time.Date> {
     .filter(date => pattern.weekdays.flags[date.weekday() - 1])
 }
 
-data Flown { flight: Text, date: time.Date, kind: Text, minutes: Int }
+data Flown { flight: Text, date: time.Date, kind: Text, minutes: Int, belt: Text? }
 
 fn subject(message: Exception) -> (Text, Pattern) {
   match message {
@@ -50,13 +50,20 @@ fn receive(edit flown: List<Flown>, message: Exception) -> Problem? {
 
   match message {
     :add(schedule) => for date in dates {
-      flown.push(Flown { flight, date, kind: schedule.kind, minutes: schedule.departs.minutes })
+      flown.push(Flown {
+        flight,
+        date,
+        kind: schedule.kind,
+        minutes: schedule.departs.minutes,
+        belt: schedule.belt,
+      })
     }
     :cancel(_) => flown.retain(it => it.flight != flight or not dates.has(it.date))
     :change(change) => for edit it in flown {
       if it.flight != flight or not dates.has(it.date) { continue }
       if change.kind is some(kind) { it.kind = kind }
       if change.departs is some(departs) { it.minutes = departs.minutes }
+      if change.belt is some(belt) { it.belt = belt }
     }
   }
 
@@ -155,20 +162,14 @@ fn ModelHall.place(edit self, take group: List<Flown>) {
   }
 }
 
-// Returns the departures that don't fit on the belt that the message gives, or all if it gives
-// none.
-fn ModelHall.try_named(edit self, message: Exception, group: [Flown]) -> List<Flown> {
-  name = match message {
-    :add(schedule) => schedule.belt
-    :change(change) => change.belt
-    :cancel(_) => none
-  }
-
-  first = @hall.belts.find_where(belt => belt.name == name) else return copy group
+// Returns the departures that have no named belt, or don't fit on it.
+fn ModelHall.try_named(edit self, group: [Flown]) -> List<Flown> {
   var missed = List<Flown>()
   for flown in group {
-    next = held_from(@season, flown, first)
-    if @fits(next) { @held.push(next) } else { missed.push(flown) }
+    named = @hall.belts
+      .find_where(belt => belt.name == flown.belt)
+      .map(first => held_from(@season, flown, first))
+    if named is some(next) and @fits(next) { @held.push(next) } else { missed.push(flown) }
   }
 
   missed
@@ -191,7 +192,7 @@ fn ModelHall.follow(edit self, message: Exception, flown: [Flown]) {
   freed = @held.filter(it => it.flown.flight == flight and dates.has(it.flown.date))
   @held.retain(it => it.flown.flight != flight or not dates.has(it.flown.date))
 
-  missed = @try_named(message, @group_of(message, flown))
+  missed = @try_named(@group_of(message, flown))
   var group = List<Flown>()
   for departure in missed {
     again = freed
@@ -220,7 +221,7 @@ fn expect_belt_plan(season: Season, timetable: Timetable) {
   var waiting = List<List<Flown>>()
   for schedule in season.schedules.filter(it => it.belt is not none)
       + season.schedules.filter(it => it.belt is none) {
-    waiting.push(model.try_named(:add(schedule), model.group_of(:add(schedule), flown)))
+    waiting.push(model.try_named(model.group_of(:add(schedule), flown)))
   }
 
   for group in waiting { model.place(group) }
