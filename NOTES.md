@@ -49,15 +49,15 @@
 - A group is placed in the order of the UTC dates that its departures are listed under, even where
   `+1` or `-1` makes them leave in another order.
 - A departure that loses its belts to an unlisted kind, or to a period outside the calendar, has no
-  former belt when a later `change` mends it, even if one was named for it. It's placed with that
-  change's group.
+  former belt when a later `change` mends it. It still has its named belt.
 - A departure takes the `belt` that its schedule, `add` or `change` gives as its first belt, if it
   fits there. Schedules that give one are placed before the others, in the order listed.
 - Every schedule's named belt is tried before any departure that missed its own is given another, so
   one clash doesn't cost a third flight its named belt. Those that missed still come before the
   schedules that give no `belt`.
-- A `change` tries its `belt` for all of its departures first. One that doesn't fit there keeps its
-  former belt if it can. A later `change` with no `belt` doesn't remember that one was named.
+- A departure's named belt is the last that its schedule, its `add` or any `change` gave it, until
+  it's canceled. Every `change` first tries each of its departures on its named belt, in date order.
+  One that doesn't fit there keeps its former belt if it can.
 - A null `hall`, or a belt's null `kinds`, counts as left out. `kinds` may name a kind twice, and
   closed dates may overlap.
 - A kind that no belt serves, or that takes more belts than the hall has, is no mistake. Its

@@ -20,7 +20,8 @@ pub type DepartureTime = Time
   where -minutes_per_day <= it.minutes < 2 * minutes_per_day,
     "must be in UTC, and at most a day from its date"
 
-pub data Departure { kind: Name, departs: DepartureTime }
+// `belt` is the first belt that the planner last named for it, whether or not it fits there.
+pub data Departure { kind: Name, departs: DepartureTime, belt: Name? = none }
 
 // `belt` is the first belt that the planner wants for these departures.
 pub data Schedule {
@@ -181,6 +182,17 @@ pub fn Flights.new(schedules: [Schedule], exceptions: [Exception]) -> Flights {
     }
   }
 
+  // No schedule's belt is lost to another schedule of its flight.
+  claim if succeeds {
+    every schedule in schedules {
+      every day: Day {
+        if schedule.dates.has(day) {
+          scheduled(schedules, schedule.flight, day)?.belt == schedule.belt
+        }
+      }
+    }
+  }
+
   // A canceled departure stays canceled, unless a later exception adds it again.
   claim if succeeds {
     every flight: Name, day: Day {
@@ -200,6 +212,11 @@ pub fn Flights.new(schedules: [Schedule], exceptions: [Exception]) -> Flights {
     }
 
     invariant every i in 0..done { is_accepted(schedules[..i], [], :add(schedules[i])) }
+    invariant every earlier in schedules[..done] {
+      every day: Day {
+        if earlier.dates.has(day) { flights.departure(earlier.flight, day)?.belt == earlier.belt }
+      }
+    }
 
     flights.add(schedule)
   }
@@ -220,7 +237,7 @@ pub fn Flights.new(schedules: [Schedule], exceptions: [Exception]) -> Flights {
 pub spec fn scheduled(schedules: [Schedule], flight: Name, day: Day) -> Departure? {
   last = schedules.last() else return none
   if last.flight == flight and last.dates.has(day) {
-    Departure { kind: last.kind, departs: last.departs }
+    Departure { kind: last.kind, departs: last.departs, belt: last.belt }
   } else {
     scheduled(schedules[..schedules.size - 1], flight, day)
   }
@@ -257,12 +274,13 @@ pub proof fn belts_change_no_departure(
   flight: Name,
   day: Day,
 ) {
-  claim amended(schedules, exceptions, flight, day) == amended(
-    schedules.map(it => Schedule { ..it, belt: none }),
-    without_belts(exceptions),
-    flight,
-    day,
-  )
+  claim amended(schedules, exceptions, flight, day).map(it => Departure { ..it, belt: none })
+    == amended(
+      schedules.map(it => Schedule { ..it, belt: none }),
+      without_belts(exceptions),
+      flight,
+      day,
+    )
 
   if not exceptions.is_empty() {
     belts_change_no_departure(schedules, exceptions[..exceptions.size - 1], flight, day)
@@ -353,10 +371,18 @@ pub fn Flights.apply(edit self, exception: Exception) {
 pub spec fn outcome(exception: Exception, before: Departure?) -> Departure? {
   match exception {
     :cancel(_) => none
-    :add(schedule) => Departure { kind: schedule.kind, departs: schedule.departs }
+    :add(schedule) => Departure {
+      kind: schedule.kind,
+      departs: schedule.departs,
+      belt: schedule.belt,
+    }
     :change(change) => {
       was = before else return none
-      Departure { kind: change.kind else was.kind, departs: change.departs else was.departs }
+      Departure {
+        kind: change.kind else was.kind,
+        departs: change.departs else was.departs,
+        belt: change.belt else was.belt,
+      }
     }
   }
 }
@@ -369,7 +395,7 @@ fn Flights.add(edit self, schedule: Schedule) {
   claim every flight: Name, day: Day {
     @departure(flight, day)
       == if succeeds and flight == schedule.flight and schedule.dates.has(day) {
-        Departure { kind: schedule.kind, departs: schedule.departs }
+        Departure { kind: schedule.kind, departs: schedule.departs, belt: schedule.belt }
       } else {
         (old self).departure(flight, day)
       }
@@ -381,7 +407,7 @@ fn Flights.add(edit self, schedule: Schedule) {
   }
 
   edit departures = @by_name.get_or_insert(schedule.flight, Map())
-  added = Departure { kind: schedule.kind, departs: schedule.departs }
+  added = Departure { kind: schedule.kind, departs: schedule.departs, belt: schedule.belt }
   for done, next in days {
     invariant every day: Day {
       departures.get(day)
@@ -416,6 +442,7 @@ fn Flights.change(edit self, change: Change) {
       departure = Departure {
         kind: change.kind else departure.kind,
         departs: change.departs else departure.departs,
+        belt: change.belt else departure.belt,
       }
     }
   }

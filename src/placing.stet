@@ -60,6 +60,13 @@ fn place_schedules(
   peak_dates: [Pattern],
 ) -> Bookings {
   proved require has_named_belts(hall, schedules, [])
+  proved require every schedule in schedules {
+    every day: Day {
+      if schedule.dates.has(day) {
+        departures.departure(schedule.flight, day)?.belt == schedule.belt
+      }
+    }
+  }
 
   claim result.hall == hall
 
@@ -87,9 +94,9 @@ fn place_schedules(
       }
     }
 
-    name = schedule.belt else continue
+    if schedule.belt is none { continue }
     group = named_periods(departures, :add(schedule), kinds, peak_dates)
-    missed.push(book_on(edit booked, group, hall.position_of(name)))
+    missed.push(book_named(edit booked, group, departures))
   }
 
   spec named = booked
@@ -121,8 +128,6 @@ fn apply(
   kinds: [Kind],
   peak_dates: [Pattern],
 ) {
-  proved require if exception.belt() is some(name) { halls.has_belt(booked.hall, name) }
-
   // Only the departures that it names gain, lose or change belts.
   claim every period: Period {
     if not names(exception, period.flight, period.utc_day) {
@@ -133,12 +138,18 @@ fn apply(
   before = named_periods(departures, exception, kinds, peak_dates)
   departures.apply(exception)
   after = named_periods(departures, exception, kinds, peak_dates)
-  rebook(edit booked, before, after, exception.belt().map(name => booked.hall.position_of(name)))
+  rebook(edit booked, before, after, departures)
 }
 
-// Both lists are of one flight. A departure takes the first belt that's `wanted` if it fits there,
-// or else keeps its own if it still fits there.
-fn rebook(edit booked: Bookings, before: [Period], after: [Period], wanted: Size?) {
+// The position of the belt that's named for the period's departure.
+fn named_belt(hall: Hall, departures: Flights, period: Period) -> Size? {
+  name = try departures.departure(period.flight, period.utc_day)?.belt
+  hall.belts.find_where(belt => belt.name == name)
+}
+
+// Both lists are of one flight. A departure takes its named belt if it fits there, or else keeps
+// its own if it still fits there.
+fn rebook(edit booked: Bookings, before: [Period], after: [Period], departures: Flights) {
   claim booked.hall == old booked.hall
   claim every period: Period {
     if not after.has(period) {
@@ -147,20 +158,19 @@ fn rebook(edit booked: Bookings, before: [Period], after: [Period], wanted: Size
     }
   }
 
-  // Once it's freed, a departure only misses the wanted belt if that doesn't suit, or if another is
-  // in the way that was already there or that got the wanted belt itself.
-  claim if wanted is some(first) {
-    every period in after {
-      if before.has(period) or not (old booked).first_belts.has(period) {
-        booked.first_belts.get(period) == first
-          or not has_belts_for(booked.hall, period, first)
-          or any other, at in booked.first_belts {
-            other != period
-              and clash(booked.hall, period, first, other, at)
-              and (at == first
-                or (not before.has(other) and (old booked).first_belts.get(other) == at))
-          }
-      }
+  // Once it's freed, a departure only misses its named belt if that doesn't suit, or if another is
+  // in the way that was already there or that got its own named belt.
+  claim every period in after {
+    if named_belt(booked.hall, departures, period) is some(first)
+        and (before.has(period) or not (old booked).first_belts.has(period)) {
+      booked.first_belts.get(period) == first
+        or not has_belts_for(booked.hall, period, first)
+        or any other, at in booked.first_belts {
+          other != period
+            and clash(booked.hall, period, first, other, at)
+            and (named_belt(booked.hall, departures, other) == at
+              or (not before.has(other) and (old booked).first_belts.get(other) == at))
+        }
     }
   }
 
@@ -174,19 +184,19 @@ fn rebook(edit booked: Bookings, before: [Period], after: [Period], wanted: Size
     if booked.free(period) is some(first) { former[period.utc_day] = first }
   }
 
-  missed = if wanted is some(first) { book_on(edit booked, after, first) } else { copy after }
+  missed = book_named(edit booked, after, departures)
   spec named = booked
-  prove if wanted is some(first) {
-    every period in after {
-      if before.has(period) or not (old booked).first_belts.has(period) {
-        named.first_belts.get(period) == first
-          or (not named.first_belts.has(period) and not can_take(named, period, first))
-      }
+  prove every period in after {
+    if named_belt(named.hall, departures, period) is some(first)
+        and (before.has(period) or not (old booked).first_belts.has(period)) {
+      named.first_belts.get(period) == first
+        or (not named.first_belts.has(period) and not can_take(named, period, first))
     }
   }
 
   prove every other, at in named.first_belts {
-    wanted == at or (not before.has(other) and (old booked).first_belts.get(other) == at)
+    named_belt(named.hall, departures, other) == at
+      or (not before.has(other) and (old booked).first_belts.get(other) == at)
   }
 
   var others = List<Period>()
@@ -207,24 +217,32 @@ fn rebook(edit booked: Bookings, before: [Period], after: [Period], wanted: Size
   prove every held, first in named.first_belts { booked.first_belts.get(held) == first }
 }
 
-// Gives this first belt to each period that fits there, in order, and returns the others.
-fn book_on(edit booked: Bookings, group: [Period], first: Size) -> List<Period> {
+// Gives each period its named belt if it fits there, in order, and returns the others.
+fn book_named(edit booked: Bookings, group: [Period], departures: Flights) -> List<Period> {
   claim booked.hall == old booked.hall
   claim every period in result { group.has(period) }
   claim every period: Period {
     booked.first_belts.get(period) == (old booked).first_belts.get(period)
       or (group.has(period)
         and not (old booked).first_belts.has(period)
-        and booked.first_belts.get(period) == first)
+        and booked.first_belts.get(period) == named_belt(booked.hall, departures, period))
   }
 
   claim every period in group {
-    booked.first_belts.has(period) or (result.has(period) and not can_take(booked, period, first))
+    booked.first_belts.has(period)
+      or (result.has(period)
+        and if named_belt(booked.hall, departures, period) is some(first) {
+          not can_take(booked, period, first)
+        })
   }
 
   var missed = List<Period>()
   for period in group {
-    if not booked.book(period, first) { missed.push(period) }
+    if named_belt(booked.hall, departures, period) is some(first) and booked.book(period, first) {
+      continue
+    }
+
+    missed.push(period)
   }
 
   missed

@@ -8,7 +8,7 @@ import ./belt_plans { BeltOpening, belt_plan, has_no_double_booking, lists_booki
 import ./belts { Kind, Opening, Period }
 import ./bookings { Bookings }
 import ./calendar { Day, Pattern, all_days, date }
-import ./flights { Exception, Flights, Name, Schedule, amended }
+import ./flights { Departure, Exception, Flights, Name, Schedule, amended }
 import ./halls { Hall }
 import ./peaks { ShiftPeak, is_peak, peak_of }
 import ./placing

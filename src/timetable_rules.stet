@@ -56,6 +56,7 @@ pub proof fn belts_change_no_period(named: Season, plain: Season, periods: [Peri
 
   prove every flight: Name, day: Day {
     amended(named.schedules, named.exceptions, flight, day)
+        .map(it => Departure { ..it, belt: none })
       == amended(plain.schedules, plain.exceptions, flight, day)
   } by {
     flights.belts_change_no_departure(named.schedules, named.exceptions, flight, day)
