@@ -168,17 +168,61 @@ test "a departure may move by 12 hours, or further in steps, with a +1, or by be
   expect rows(season) == [usual, "B2 EK1 09:00 12:00: 10"]
 }
 
-test "a freed belt is open to later exceptions, but nothing else is tried again" {
-  season = week([daily("EK1"), daily("EK2")], plain_belts(1))
-  cancel = Exception.cancel(Cancellation { flight: "EK1", dates: june(9, 9) })
-  (flown, waiting) = ("B1 EK1 09:00 12:00: 7 8 10 11 12 13", "- EK2 09:00 12:00: all week")
-  expect rows(Season { ..season, exceptions: [cancel] }) == [flown, waiting]
-  expect rows(Season { ..season, exceptions: [cancel, swapped("EK2", june(7, 13), "wide")] })
-    == [flown, "B1 EK2 09:00 12:00: 9", "- EK2 09:00 12:00: 7 8 10 11 12 13"]
+test "two flights that swap their times both have the belt" {
+  var season = week([daily("EK1"), daily("EK2", "14:00")], plain_belts(1))
+  season.exceptions = [retimed("EK1", june(9, 9), "14:00"), retimed("EK2", june(9, 9), "08:00")]
+  expect rows(season) == [
+    "B1 EK1 09:00 12:00: 7 8 10 11 12 13",
+    "B1 EK2 09:00 12:00: 9",
+    "B1 EK1 15:00 18:00: 9",
+    "B1 EK2 15:00 18:00: 7 8 10 11 12 13",
+  ]
+}
 
-  extra = Schedule { ..daily("EK3"), dates: june(9, 9) }
-  expect rows(Season { ..season, exceptions: [cancel, :add(extra)] })
-    == [flown, "B1 EK3 09:00 12:00: 9", waiting]
+test "a freed belt goes to a departure that has none, before any later exception" {
+  var season = week([daily("EK1"), daily("EK2")], plain_belts(1))
+  season.exceptions = [canceled("EK1", june(9, 9))]
+  filled: List<Text> = [
+    "B1 EK1 09:00 12:00: 7 8 10 11 12 13",
+    "B1 EK2 09:00 12:00: 9",
+    "- EK2 09:00 12:00: 7 8 10 11 12 13",
+  ]
+  expect rows(season) == filled
+
+  season.exceptions.push(swapped("EK2", june(7, 13), "wide"))
+  expect rows(season) == filled
+
+  season.exceptions[1] = :add(Schedule { ..daily("EK3"), dates: june(9, 9) })
+  expect rows(season) == filled + ["- EK3 09:00 12:00: 9"]
+}
+
+// The belt plan's rows for just the 9th, once EK1 is canceled then.
+fn rows_in_place_of_ek1(take season: Season) -> List<Text> {
+  season.exceptions.push(canceled("EK1", june(9, 9)))
+  rows(season).filter(row => row.starts_with("B") and row.ends_with(": 9"))
+}
+
+test "departures without a belt are tried by opening time, and then by flight" {
+  expect rows_in_place_of_ek1(week([daily("EK1"), daily("EK3"), daily("EK2")], plain_belts(1)))
+    == ["B1 EK2 09:00 12:00: 9"]
+  expect rows_in_place_of_ek1(
+    week([daily("EK1"), daily("EK2"), daily("EK3", "07:30")], plain_belts(1))
+  ) == ["B1 EK3 08:30 11:30: 9"]
+}
+
+test "two of a flight's departures that open together are tried by UTC date" {
+  ninth = Schedule { ..daily("EK2"), dates: june(9, 9) }
+  eighth = Schedule { ..daily("EK2", "08:00+1", "a380"), dates: june(8, 8) }
+  expect rows_in_place_of_ek1(week([daily("EK1", kind: "a380"), ninth, eighth], plain_belts(2)))
+    == ["B1 EK2 09:00 12:00: 9", "B2 EK2 09:00 12:00: 9"]
+}
+
+test "a departure without a belt takes its named one if that's freed, or else the earliest" {
+  var season = week([on_belt("EK1", "B1", "a380"), on_belt("EK2", "B2")], plain_belts(2))
+  expect rows_in_place_of_ek1(season) == ["B2 EK2 09:00 12:00: 9"]
+
+  season.schedules[1].belt = none
+  expect rows_in_place_of_ek1(season) == ["B1 EK2 09:00 12:00: 9"]
 }
 
 test "a departure holds no belt while its kind is unlisted" {
