@@ -56,6 +56,10 @@ pub spec fn can_take(booked: Bookings, period: Period, first: Size) -> Bool {
   }
 }
 
+pub spec fn fits_nowhere(booked: Bookings, period: Period) -> Bool {
+  every first: Size { not can_take(booked, period, first) }
+}
+
 pub fn Bookings.new(hall: Hall) -> Bookings {
   claim result.hall == hall and result.first_belts.is_empty()
 

@@ -204,6 +204,18 @@ fn ModelHall.follow(edit self, message: Exception, flown: [Flown]) {
   @place(group)
 }
 
+// Tries every departure that has no belt, on every belt.
+fn ModelHall.try_again(edit self, flown: [Flown]) {
+  with_belts = Set.of(@held.map(it => (it.flown.flight, it.flown.date)))
+  without = flown
+    .filter(it => not with_belts.has((it.flight, it.date)))
+    .filter(it => @season.kinds.any(kind => kind.name == it.kind))
+    .map(it => (model_belt(@season, it).opens, it))
+  for (_, departure) in without.sorted_by(((opens, it)) => (opens, it.flight[..], it.date)) {
+    @place(@try_named([departure]))
+  }
+}
+
 fn period_line(label: Str, period: Belt) -> Text {
   line(time.date(period.opens), label, period.opens, period.closes)
 }
@@ -228,6 +240,7 @@ fn expect_belt_plan(season: Season, timetable: Timetable) {
   for message in season.exceptions {
     expect receive(edit flown, message) is none
     model.follow(message, flown)
+    model.try_again(flown)
   }
 
   placed = timetable.belt_plan else panic("a hall has a belt plan")

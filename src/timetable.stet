@@ -6,7 +6,7 @@ part timetable_rules
 import json { Json }
 import ./belt_plans { BeltOpening, belt_plan, has_no_double_booking, lists_bookings }
 import ./belts { Kind, Opening, Period }
-import ./bookings { Bookings }
+import ./bookings { Bookings, fits_nowhere }
 import ./calendar { Day, Pattern, all_days, date }
 import ./flights { Departure, Exception, Flights, Name, Schedule, amended }
 import ./halls { Hall }
@@ -66,6 +66,7 @@ pub fn plan(season: Season) -> Timetable {
         booked.hall == hall
           and has_one_period_per_departure(season, periods)
           and lists_belts(result, periods, booked)
+          and leaves_out_none_that_fits(periods, booked)
       }
     } else {
       result.belt_plan is none and result.unplaced is none

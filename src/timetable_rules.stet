@@ -88,6 +88,14 @@ spec fn lists_belts(timetable: Timetable, periods: [Period], booked: Bookings) -
     and lists_periods(unplaced, periods.filter(period => not booked.first_belts.has(period)))
 }
 
+// No belt is held for a departure that doesn't fly, and none stands empty while a departure that
+// could use it has no belt.
+spec fn leaves_out_none_that_fits(periods: [Period], booked: Bookings) -> Bool {
+  (every period, _ in booked.first_belts { periods.has(period) }) and every period in periods {
+    booked.first_belts.has(period) or fits_nowhere(booked, period)
+  }
+}
+
 spec fn has_season_peaks(timetable: Timetable, periods: [Period], roster: Roster) -> Bool {
   is_never_short = every peak in timetable.peaks {
     every day: Day, minute: Int {
