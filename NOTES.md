@@ -33,9 +33,9 @@
    serve, or a departure while it's closed.
 8. Expanding "Belt plan" and "Without a belt" gives every period exactly once: on all the neighboring
    belts that it needs, or without a belt.
-9. Applying an exception changes the belts of only the departures that it names.
+9. An exception never moves, or takes belts from, a departure that it doesn't name.
 10. Naming a belt changes no period, piece or peak.
-11. A season that gives no `belt` gets exactly the output that it got before belts could be named.
+11. In the finished plan, no departure is without a belt if it would fit somewhere.
 
 ## Other rules
 
@@ -58,6 +58,8 @@
 - A departure's named belt is the last that its schedule, its `add` or any `change` gave it, until
   it's canceled. Every `change` first tries each of its departures on its named belt, in date order.
   One that doesn't fit there keeps its former belt if it can.
+- Only departures with no belt are tried again after an exception. One that's on another belt than
+  its named one stays there when that is freed, until a `change` names it.
 - A null `hall`, or a belt's null `kinds`, counts as left out. `kinds` may name a kind twice, and
   closed dates may overlap.
 - A kind that no belt serves, or that takes more belts than the hall has, is no mistake. Its

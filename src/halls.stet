@@ -1,7 +1,7 @@
 // The baggage hall: its belts, and what each of them may be used for. Its dates are local.
 import ./belts { Kind, Period }
 import ./calendar { Day, Pattern, minutes_per_day }
-import ./flights { Exception, Name, Schedule }
+import ./flights { Exception, Flights, Name, Schedule }
 
 // The least time between two periods on one belt.
 pub type ClearMinutes = Int where 0 <= it <= 240
@@ -107,6 +107,12 @@ pub fn Hall.position_of(self, name: Name) -> Size {
   claim result < @belts.size and @belts[result].name == name
 
   @belts.find_where(belt => belt.name == name) else panic("a named belt is in the hall")
+}
+
+// The position of the belt that's named for the period's departure.
+pub fn named_belt(hall: Hall, departures: Flights, period: Period) -> Size? {
+  name = try departures.departure(period.flight, period.utc_day)?.belt
+  hall.belts.find_where(belt => belt.name == name)
 }
 
 // Whether the belt serves the period's kind, and is closed on no date that has a minute of it.

@@ -3,8 +3,9 @@ import ./belts { Kind, Period }
 import ./bookings { Bookings, can_take, clash, has_belts_for }
 import ./calendar { Day, Pattern }
 import ./flights { Exception, Flights, Name, Schedule, amended, is_accepted, names }
-import ./halls { ClearMinutes, Hall, has_named_belts }
+import ./halls { ClearMinutes, Hall, has_named_belts, named_belt }
 import ./timelines { Timeline, span_of }
+import ./waiting_lists { WaitingList }
 
 // Places the schedules, as if there were no exceptions, and then takes those in order.
 pub fn place(
@@ -21,6 +22,11 @@ pub fn place(
 
   var departures = Flights(schedules, [])
   var booked = place_schedules(hall, schedules, departures, kinds, peak_dates)
+  var waiting = WaitingList()
+  for schedule in schedules {
+    waiting.add(named_periods(departures, :add(schedule), kinds, peak_dates), booked)
+  }
+
   for done, exception in exceptions {
     invariant every flight: Name, day: Day {
       departures.departure(flight, day) == amended(schedules, exceptions[..done], flight, day)
@@ -28,7 +34,7 @@ pub fn place(
 
     invariant every i in 0..done { is_accepted(schedules, exceptions[..i], exceptions[i]) }
 
-    apply(edit booked, edit departures, exception, kinds, peak_dates)
+    apply(edit booked, edit waiting, edit departures, exception, kinds, peak_dates)
   }
 
   booked
@@ -120,31 +126,30 @@ fn place_schedules(
 }
 
 // Frees the belts of the departures that the exception names, and places what it makes of them. An
-// addition has nothing to free, and a cancellation leaves nothing to place.
+// addition has nothing to free, and a cancellation leaves nothing to place. The departures that are
+// waiting then get what's left.
 fn apply(
   edit booked: Bookings,
+  edit waiting: WaitingList,
   edit departures: Flights,
   exception: Exception,
   kinds: [Kind],
   peak_dates: [Pattern],
 ) {
-  // Only the departures that it names gain, lose or change belts.
-  claim every period: Period {
+  // Only the departures that it names lose or change belts.
+  claim every period, first in (old booked).first_belts {
     if not names(exception, period.flight, period.utc_day) {
-      booked.first_belts.get(period) == (old booked).first_belts.get(period)
+      booked.first_belts.get(period) == first
     }
   }
 
   before = named_periods(departures, exception, kinds, peak_dates)
   departures.apply(exception)
   after = named_periods(departures, exception, kinds, peak_dates)
+  gaps = waiting.withdraw(before, booked)
   rebook(edit booked, before, after, departures)
-}
-
-// The position of the belt that's named for the period's departure.
-fn named_belt(hall: Hall, departures: Flights, period: Period) -> Size? {
-  name = try departures.departure(period.flight, period.utc_day)?.belt
-  hall.belts.find_where(belt => belt.name == name)
+  waiting.fill(edit booked, gaps, departures)
+  waiting.add(after, booked)
 }
 
 // Both lists are of one flight. A departure takes its named belt if it fits there, or else keeps

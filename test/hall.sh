@@ -74,7 +74,8 @@ check() {
 }
 
 check 170 120 all
-check 170 180 some
+check 170 180 all
+check 150 180 some
 check 60 180 some
 check 170 1500 some
 
