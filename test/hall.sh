@@ -86,3 +86,25 @@ for belts in 170 60; do
   sed '/^Belt plan$/,$d' dates > named
   season "$belts" 180 | "$PROGRAM" --format dates | sed '/^Belt plan$/,$d' | cmp - named
 done
+
+# All 550 flights leave together, so each freed belt has hundreds of departures waiting for it. Every
+# flight is delayed for the whole summer, and all but the last 60 are then canceled, one by one.
+awk 'BEGIN {
+  summer = "\"dates\": {\"from\": \"2027-03-28\", \"to\": \"2027-10-30\"}"
+  printf "{\"schedules\": ["
+  for (i = 0; i < 550; i++) {
+    printf "%s{\"flight\": \"F%03d\", \"kind\": \"wide\", \"departs\": \"08:00\", %s}\n", i ? "," : "", i, summer
+  }
+  printf "], \"exceptions\": ["
+  for (i = 0; i < 550; i++) {
+    printf "%s{\"action\": \"change\", \"flight\": \"F%03d\", \"departs\": \"08:30\", %s}\n", i ? "," : "", i, summer
+  }
+  for (i = 0; i < 490; i++) printf ",{\"action\": \"cancel\", \"flight\": \"F%03d\", %s}\n", i, summer
+  printf "], \"kinds\": [{\"name\": \"wide\", \"opens_before\": 180}],"
+  printf "\"shifts\": [{\"name\": \"day\", \"starts\": \"06:00\"}], \"hall\": {\"belts\": ["
+  for (i = 1; i <= 60; i++) printf "%s{\"name\": \"B%d\"}", (i > 1) ? "," : "", i
+  printf "]}}"
+}' > bank.json
+timeout 30 "$PROGRAM" bank.json > patterns
+[ "$(grep -c '^2027-03-28  2027-10-30  1234567  B[0-9]* *F[0-9]* *09:30  12:30$' patterns)" = 60 ]
+[ "$(tail -n 2 patterns | head -n 1)" = "Without a belt" ]
