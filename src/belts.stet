@@ -201,6 +201,19 @@ pub spec fn can_be_served(
   }
 }
 
+// Whether there's a departure, with a listed kind and a place in the calendar, and this is its
+// period.
+pub spec fn is_period_of(
+  period: Period,
+  departure: Departure?,
+  kinds: [Kind],
+  peak_dates: [Pattern],
+) -> Bool {
+  departure is some(it)
+    and can_be_served(period.utc_day, it, kinds, peak_dates)
+    and serves(period, period.utc_day, it, kinds, peak_dates)
+}
+
 pub spec fn has_distinct_names(kinds: [Kind]) -> Bool {
   every i, kind in kinds {
     every j in 0..i { kinds[j].name != kind.name }

@@ -60,6 +60,12 @@ pub spec fn fits_nowhere(booked: Bookings, period: Period) -> Bool {
   every first: Size { not can_take(booked, period, first) }
 }
 
+// Whether every period that had belts still has the same ones.
+pub spec fn only_adds(before: Bookings, after: Bookings) -> Bool {
+  after.hall == before.hall
+    and every period, first in before.first_belts { after.first_belts.get(period) == first }
+}
+
 pub fn Bookings.new(hall: Hall) -> Bookings {
   claim result.hall == hall and result.first_belts.is_empty()
 

@@ -235,6 +235,8 @@ pub fn Flights.new(schedules: [Schedule], exceptions: [Exception]) -> Flights {
 }
 
 pub spec fn scheduled(schedules: [Schedule], flight: Name, day: Day) -> Departure? {
+  claim result is none or any schedule in schedules { names(:add(schedule), flight, day) }
+
   last = schedules.last() else return none
   if last.flight == flight and last.dates.has(day) {
     Departure { kind: last.kind, departs: last.departs, belt: last.belt }

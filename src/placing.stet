@@ -1,6 +1,6 @@
 // Decides which belts each departure gets.
-import ./belts { Kind, Period }
-import ./bookings { Bookings, can_take, clash, has_belts_for }
+import ./belts { Kind, Period, has_distinct_names, is_period_of }
+import ./bookings { Bookings, can_take, clash, fits_nowhere, has_belts_for, only_adds }
 import ./calendar { Day, Pattern }
 import ./flights { Exception, Flights, Name, Schedule, amended, is_accepted, names }
 import ./halls { ClearMinutes, Hall, has_named_belts, named_belt }
@@ -15,15 +15,32 @@ pub fn place(
   kinds: [Kind],
   peak_dates: [Pattern],
 ) -> Bookings {
-  proved require has_named_belts(hall, schedules, exceptions)
+  proved require has_named_belts(hall, schedules, exceptions), has_distinct_names(kinds)
 
   claim succeeds == flights.is_consistent(schedules, exceptions)
   claim if succeeds { result.hall == hall }
+  claim if succeeds {
+    every period: Period {
+      departure = amended(schedules, exceptions, period.flight, period.utc_day)
+      if is_period_of(period, departure, kinds, peak_dates) {
+        result.first_belts.has(period) or fits_nowhere(result, period)
+      } else {
+        not result.first_belts.has(period)
+      }
+    }
+  }
 
   var departures = Flights(schedules, [])
   var booked = place_schedules(hall, schedules, departures, kinds, peak_dates)
   var waiting = WaitingList()
-  for schedule in schedules {
+  for done, schedule in schedules {
+    invariant every period: Period {
+      waiting.has(period)
+        == (is_flown(period, departures, kinds, peak_dates)
+          and not booked.first_belts.has(period)
+          and lists(schedules[..done], period))
+    }
+
     waiting.add(named_periods(departures, :add(schedule), kinds, peak_dates), booked)
   }
 
@@ -33,11 +50,43 @@ pub fn place(
     }
 
     invariant every i in 0..done { is_accepted(schedules, exceptions[..i], exceptions[i]) }
+    invariant is_settled(booked, waiting, departures, kinds, peak_dates)
 
     apply(edit booked, edit waiting, edit departures, exception, kinds, peak_dates)
   }
 
   booked
+}
+
+spec fn is_flown(
+  period: Period,
+  departures: Flights,
+  kinds: [Kind],
+  peak_dates: [Pattern],
+) -> Bool {
+  is_period_of(period, departures.departure(period.flight, period.utc_day), kinds, peak_dates)
+}
+
+// Each departure's period has belts, or else fits nowhere and is waiting. No other period does
+// either.
+spec fn is_settled(
+  booked: Bookings,
+  waiting: WaitingList,
+  departures: Flights,
+  kinds: [Kind],
+  peak_dates: [Pattern],
+) -> Bool {
+  every period: Period {
+    is_flown(period, departures, kinds, peak_dates)
+        == (booked.first_belts.has(period) or waiting.has(period))
+      and if waiting.has(period) {
+        not booked.first_belts.has(period) and fits_nowhere(booked, period)
+      }
+  }
+}
+
+spec fn lists(schedules: [Schedule], period: Period) -> Bool {
+  any schedule in schedules { names(:add(schedule), period.flight, period.utc_day) }
 }
 
 // Whether one of these schedules lists the period's departure, and names the belt at `first`.
@@ -65,7 +114,7 @@ fn place_schedules(
   kinds: [Kind],
   peak_dates: [Pattern],
 ) -> Bookings {
-  proved require has_named_belts(hall, schedules, [])
+  proved require has_named_belts(hall, schedules, []), has_distinct_names(kinds)
   proved require every schedule in schedules {
     every day: Day {
       if schedule.dates.has(day) {
@@ -75,6 +124,12 @@ fn place_schedules(
   }
 
   claim result.hall == hall
+  claim every period, _ in result.first_belts { is_flown(period, departures, kinds, peak_dates) }
+  claim every period: Period {
+    if is_flown(period, departures, kinds, peak_dates) and lists(schedules, period) {
+      result.first_belts.has(period) or fits_nowhere(result, period)
+    }
+  }
 
   // A named belt is never lost to a flight that's listed later, or that named none.
   claim every i, schedule in schedules {
@@ -85,7 +140,7 @@ fn place_schedules(
     }
   }
 
-  var booked = Bookings(hall), missed = List<List<Period>>()
+  var booked = Bookings(hall), groups = List<List<Period>>()
   for done, schedule in schedules {
     invariant booked.hall == hall
     invariant every period, first in booked.first_belts {
@@ -100,29 +155,57 @@ fn place_schedules(
       }
     }
 
+    invariant every period: Period {
+      (booked.first_belts.has(period) or any group in groups { group.has(period) })
+        == (is_flown(period, departures, kinds, peak_dates) and any it in schedules[..done] {
+          it.belt is not none and names(:add(it), period.flight, period.utc_day)
+        })
+    }
+
     if schedule.belt is none { continue }
     group = named_periods(departures, :add(schedule), kinds, peak_dates)
-    missed.push(book_named(edit booked, group, departures))
+    groups.push(book_named(edit booked, group, departures))
   }
 
-  spec named = booked
-  for group in missed {
-    invariant booked.hall == hall
-    invariant every period, first in named.first_belts { booked.first_belts.get(period) == first }
-
-    place_group(edit booked, group)
-  }
-
-  for schedule in schedules {
-    invariant booked.hall == hall
-    invariant every period, first in named.first_belts { booked.first_belts.get(period) == first }
+  for done, schedule in schedules {
+    invariant every period: Period {
+      (booked.first_belts.has(period) or any group in groups { group.has(period) })
+        == (is_flown(period, departures, kinds, peak_dates) and any i, it in schedules {
+          (i < done or it.belt is not none) and names(:add(it), period.flight, period.utc_day)
+        })
+    }
 
     if schedule.belt is none {
-      place_group(edit booked, named_periods(departures, :add(schedule), kinds, peak_dates))
+      groups.push(named_periods(departures, :add(schedule), kinds, peak_dates))
     }
   }
 
+  place_groups(edit booked, groups)
   booked
+}
+
+fn place_groups(edit booked: Bookings, groups: [List<Period>]) {
+  claim only_adds(old booked, booked)
+  claim every period: Period {
+    if any group in groups { group.has(period) } {
+      booked.first_belts.has(period) or fits_nowhere(booked, period)
+    } else {
+      booked.first_belts.has(period) == (old booked).first_belts.has(period)
+    }
+  }
+
+  for done, next in groups {
+    invariant only_adds(old booked, booked)
+    invariant every period: Period {
+      if any group in groups[..done] { group.has(period) } {
+        booked.first_belts.has(period) or fits_nowhere(booked, period)
+      } else {
+        booked.first_belts.has(period) == (old booked).first_belts.has(period)
+      }
+    }
+
+    place_group(edit booked, next)
+  }
 }
 
 // Frees the belts of the departures that the exception names, and places what it makes of them. An
@@ -136,6 +219,12 @@ fn apply(
   kinds: [Kind],
   peak_dates: [Pattern],
 ) {
+  proved require has_distinct_names(kinds)
+  proved require is_settled(booked, waiting, departures, kinds, peak_dates)
+
+  claim booked.hall == old booked.hall
+  claim if succeeds { is_settled(booked, waiting, departures, kinds, peak_dates) }
+
   // Only the departures that it names lose or change belts.
   claim every period, first in (old booked).first_belts {
     if not names(exception, period.flight, period.utc_day) {
@@ -148,7 +237,22 @@ fn apply(
   after = named_periods(departures, exception, kinds, peak_dates)
   gaps = waiting.withdraw(before, booked)
   rebook(edit booked, before, after, departures)
+  spec rebooked = booked
+  prove every period: Period {
+    if waiting.has(period) {
+      not names(exception, period.flight, period.utc_day) and not after.has(period)
+    }
+  }
+
   waiting.fill(edit booked, gaps, departures)
+  prove every period: Period, first: Size {
+    if can_take(booked, period, first) { can_take(rebooked, period, first) }
+  }
+
+  prove every period in after {
+    booked.first_belts.has(period) or fits_nowhere(booked, period)
+  }
+
   waiting.add(after, booked)
 }
 
@@ -161,6 +265,10 @@ fn rebook(edit booked: Bookings, before: [Period], after: [Period], departures: 
       booked.first_belts.get(period)
         == if before.has(period) { none } else { (old booked).first_belts.get(period) }
     }
+  }
+
+  claim every period in after {
+    booked.first_belts.has(period) or fits_nowhere(booked, period)
   }
 
   // Once it's freed, a departure only misses its named belt if that doesn't suit, or if another is
@@ -205,7 +313,8 @@ fn rebook(edit booked: Bookings, before: [Period], after: [Period], departures: 
   }
 
   var others = List<Period>()
-  for period in missed {
+  for done, period in missed {
+    invariant every tried in missed[..done] { booked.first_belts.has(tried) or others.has(tried) }
     invariant every held, first in named.first_belts { booked.first_belts.get(held) == first }
     invariant every other in others { after.has(other) }
     invariant every other: Period {
@@ -262,11 +371,27 @@ fn named_periods(
   peak_dates: [Pattern],
 ) -> List<Period> {
   claim every period in result { names(exception, period.flight, period.utc_day) }
+  claim if has_distinct_names(kinds) {
+    every period: Period {
+      result.has(period)
+        == (names(exception, period.flight, period.utc_day)
+          and is_flown(period, departures, kinds, peak_dates))
+    }
+  }
 
   (flight, dates) = (exception.flight(), exception.dates())
   by_day = departures.by_name.get(flight) else return []
   var periods = List<Period>()
   for day, departure in by_day {
+    invariant if has_distinct_names(kinds) {
+      every period: Period {
+        periods.has(period)
+          == (not _rest.has(period.utc_day)
+            and names(exception, period.flight, period.utc_day)
+            and is_flown(period, departures, kinds, peak_dates))
+      }
+    }
+
     if not dates.has(day) { continue }
     kind = kinds.first_where(it => it.name == departure.kind) else continue
     periods.push(belts.period_of(flight, day, departure, kind, peak_dates) else continue)
@@ -290,7 +415,7 @@ fn place_group(edit booked: Bookings, group: [Period]) {
 
   // A period is only left without belts if it fits nowhere.
   claim every period in group {
-    booked.first_belts.has(period) or every first: Size { not can_take(booked, period, first) }
+    booked.first_belts.has(period) or fits_nowhere(booked, period)
   }
 
   var is_placed = List.filled(group.size, false)

@@ -116,6 +116,10 @@ pub fn plan(season: Season) -> Timetable {
   if season.hall is some(hall) {
     booked =
       placing.place(hall, season.schedules, season.exceptions, season.kinds, season.peak_dates)
+    prove leaves_out_none_that_fits(periods, booked) by {
+      periods_are_the_departures(season, periods)
+    }
+
     timetable.belt_plan = belt_plan(periods, booked)
     timetable.unplaced = fold_periods(periods.filter(period => not booked.first_belts.has(period)))
   }

@@ -45,6 +45,19 @@ spec fn has_one_period_per_departure(season: Season, periods: [Period]) -> Bool 
   }
 }
 
+// Each period has the date of its departure, so no other date's can be counted for it.
+proof fn periods_are_the_departures(season: Season, periods: [Period]) {
+  require can_be_planned(season), has_one_period_per_departure(season, periods)
+
+  claim every period: Period {
+    departure = amended(season.schedules, season.exceptions, period.flight, period.utc_day)
+    periods.has(period) == belts.is_period_of(period, departure, season.kinds, season.peak_dates)
+  } by {
+    prove all_days()[period.utc_day - calendar.first_day] == period.utc_day
+    prove periods.has(period) == (periods.count_of(period) > 0)
+  }
+}
+
 // Naming belts changes no period. `plan` claims its pieces and peaks of the periods and shifts
 // alone.
 pub proof fn belts_change_no_period(named: Season, plain: Season, periods: [Period]) {

@@ -1,16 +1,31 @@
 // The departures that have no belt, which are tried again whenever an exception frees one.
-import ./belts { BeltCount, Period }
-import ./bookings { Bookings }
+import ./belts { Period }
+import ./bookings { Bookings, can_take, fits_nowhere, only_adds }
 import ./calendar { Offset, minutes_per_day }
 import ./flights { Flights }
 import ./halls { ClearMinutes, named_belt }
-import ./timelines { Span, span_of }
+import ./timelines { Span, are_apart, span_of }
 
-// Neighboring belts that a departure has given up, and when it had them.
-pub data Gap { span: Span, first: Size, belts: BeltCount }
+// The belts `first..end`, which a departure has given up, and when it had them.
+pub data Gap { span: Span, first: Size, end: Size }
+
+// Whether the period would need some of the gap, if its first belt were the one at `first`.
+pub spec fn needs(period: Period, first: Int, gap: Gap, clear_minutes: Int) -> Bool {
+  max(first, gap.first) < min(first + period.belts, gap.end)
+    and not are_apart(span_of(period), gap.span, clear_minutes)
+}
 
 // Periods are kept by the day on which they open, each day's in the order in which they're tried.
 pub type WaitingList { by_day: Map<Int, List<Period>> = Map(), longest_minutes: Offset = 0 }
+  claim every day, periods in @by_day {
+    every period in periods {
+      day_of(period.opens) == day and period.closes - period.opens <= @longest_minutes
+    }
+  }
+
+pub spec fn WaitingList.has(self, period: Period) -> Bool {
+  @by_day.get(day_of(period.opens)) is some(periods) and periods.has(period)
+}
 
 pub fn WaitingList.new() -> WaitingList { WaitingList {} }
 
@@ -22,12 +37,25 @@ fn is_tried_before(one: Period, other: Period) -> Bool {
 
 // Adds those of the group that have no belt.
 pub fn WaitingList.add(edit self, group: [Period], booked: Bookings) {
-  for period in group {
+  claim every period: Period {
+    @has(period)
+      == ((old self).has(period) or (group.has(period) and not booked.first_belts.has(period)))
+  }
+
+  for done, period in group {
+    invariant every other: Period {
+      @has(other)
+        == ((old self).has(other)
+          or (group[..done].has(other) and not booked.first_belts.has(other)))
+    }
+
     if not booked.first_belts.has(period) { @insert(period) }
   }
 }
 
 fn WaitingList.insert(edit self, period: Period) {
+  claim every other: Period { @has(other) == (other == period or (old self).has(other)) }
+
   @longest_minutes = max(@longest_minutes, period.closes - period.opens)
   edit periods = @by_day.get_or_insert(day_of(period.opens), [])
   periods.insert(periods.partition_point(it => is_tried_before(it, period)), period)
@@ -35,10 +63,29 @@ fn WaitingList.insert(edit self, period: Period) {
 
 // Takes the group off the list, and returns the gaps that those of it with belts will leave.
 pub fn WaitingList.withdraw(edit self, group: [Period], booked: Bookings) -> List<Gap> {
+  claim every period: Period {
+    @has(period)
+      == ((old self).has(period) and (not group.has(period) or booked.first_belts.has(period)))
+  }
+
+  claim every period in group {
+    if booked.first_belts.get(period) is some(first) {
+      any gap in result {
+        gap.span == span_of(period) and gap.first == first and gap.end == first + period.belts
+      }
+    }
+  }
+
   var gaps = List<Gap>()
-  for period in group {
+  for done, period in group {
+    invariant every other: Period {
+      @has(other)
+        == ((old self).has(other)
+          and (not group[..done].has(other) or booked.first_belts.has(other)))
+    }
+
     match booked.first_belts.get(period) {
-      some(first) => gaps.push(Gap { span: span_of(period), first, belts: period.belts })
+      some(first) => gaps.push(Gap { span: span_of(period), first, end: first + period.belts })
       none => @remove(period)
     }
   }
@@ -47,6 +94,8 @@ pub fn WaitingList.withdraw(edit self, group: [Period], booked: Bookings) -> Lis
 }
 
 fn WaitingList.remove(edit self, period: Period) {
+  claim every other: Period { @has(other) == (other != period and (old self).has(other)) }
+
   edit periods = @by_day.get(day_of(period.opens)) else return
   periods.retain(it => it != period)
 }
@@ -54,28 +103,92 @@ fn WaitingList.remove(edit self, period: Period) {
 // Gives belts to the periods that now fit, one at a time. None fitted before these gaps opened, so
 // it's enough to look at the periods near them.
 pub fn WaitingList.fill(edit self, edit booked: Bookings, gaps: [Gap], departures: Flights) {
-  gaps_by_day = @gaps_by_day(gaps, booked.hall.clear_minutes)
-  var placed = List<Period>()
-  for day in gaps_by_day.keys().sorted() {
-    periods = @by_day.get(day) else continue
-    near = gaps_by_day[day]
-    for period in periods {
-      if near.any(gap => fits_in(booked, period, gap))
-          and place_alone(edit booked, period, departures) {
-        placed.push(period)
-      }
+  proved require every period: Period {
+    if @has(period) { not booked.first_belts.has(period) }
+  }
+
+  proved require every period: Period, first: Size {
+    if @has(period) and can_take(booked, period, first) {
+      any gap in gaps { needs(period, first, gap, booked.hall.clear_minutes) }
     }
   }
 
-  for period in placed { @remove(period) }
+  claim only_adds(old booked, booked)
+  claim every period: Period {
+    if (old self).has(period) {
+      @has(period) != booked.first_belts.has(period)
+    } else {
+      not @has(period) and booked.first_belts.has(period) == (old booked).first_belts.has(period)
+    }
+  }
+
+  claim every period: Period {
+    if @has(period) { fits_nowhere(booked, period) }
+  }
+
+  gaps_by_day = @gaps_by_day(gaps, booked.hall.clear_minutes)
+  days = gaps_by_day.keys().sorted()
+  for done, day in days {
+    invariant only_adds(old booked, booked)
+    invariant every period: Period {
+      if (old self).has(period) {
+        @has(period) != booked.first_belts.has(period)
+      } else {
+        not @has(period) and booked.first_belts.has(period) == (old booked).first_belts.has(period)
+      }
+    }
+
+    invariant every period: Period, first: Size {
+      if can_take(booked, period, first) { can_take(old booked, period, first) }
+    }
+
+    invariant every period: Period {
+      if @has(period) and days[..done].has(day_of(period.opens)) { fits_nowhere(booked, period) }
+    }
+
+    periods = @by_day.get(day) else continue
+    placed = place_in_gaps(edit booked, periods, gaps_by_day[day], departures)
+    spec before = self
+    for removed, period in placed {
+      invariant every other: Period {
+        @has(other) == (before.has(other) and not placed[..removed].has(other))
+      }
+
+      @remove(period)
+    }
+  }
 }
 
 // Lists each gap under every day on which a period that it kept out could open.
 fn WaitingList.gaps_by_day(self, gaps: [Gap], clear_minutes: ClearMinutes) -> Map<Int, List<Gap>> {
+  claim every gap in gaps {
+    every period: Period {
+      if @has(period) and not are_apart(span_of(period), gap.span, clear_minutes) {
+        result.get(day_of(period.opens)) is some(near) and near.has(gap)
+      }
+    }
+  }
+
   var by_day = Map<Int, List<Gap>>()
-  for gap in gaps {
+  for done, gap in gaps {
+    invariant every earlier in gaps[..done] {
+      every period: Period {
+        if @has(period) and not are_apart(span_of(period), earlier.span, clear_minutes) {
+          by_day.get(day_of(period.opens)) is some(near) and near.has(earlier)
+        }
+      }
+    }
+
     first_day = day_of(gap.span.opens - clear_minutes - @longest_minutes)
+    spec before = by_day
     for day in first_day..day_of(gap.span.closes + clear_minutes) + 1 {
+      invariant every listed: Int, other: Gap {
+        if (before.get(listed) is some(had) and had.has(other))
+            or (first_day <= listed < day and other == gap) {
+          by_day.get(listed) is some(near) and near.has(other)
+        }
+      }
+
       by_day.get_or_insert(day, []).push(gap)
     }
   }
@@ -83,15 +196,66 @@ fn WaitingList.gaps_by_day(self, gaps: [Gap], clear_minutes: ClearMinutes) -> Ma
   by_day
 }
 
+// Places each period that a gap has room for, in order, and returns those.
+fn place_in_gaps(
+  edit booked: Bookings,
+  periods: [Period],
+  gaps: [Gap],
+  departures: Flights,
+) -> List<Period> {
+  proved require every period in periods {
+    every first: Size {
+      if can_take(booked, period, first) {
+        any gap in gaps { needs(period, first, gap, booked.hall.clear_minutes) }
+      }
+    }
+  }
+
+  claim only_adds(old booked, booked)
+  claim every period in result { periods.has(period) }
+  claim every period: Period {
+    booked.first_belts.has(period) == ((old booked).first_belts.has(period) or result.has(period))
+  }
+
+  claim every period in periods {
+    booked.first_belts.has(period) or fits_nowhere(booked, period)
+  }
+
+  var placed = List<Period>()
+  for done, period in periods {
+    invariant only_adds(old booked, booked)
+    invariant every other: Period, first: Size {
+      if can_take(booked, other, first) { can_take(old booked, other, first) }
+    }
+
+    invariant every tried in periods[..done] {
+      booked.first_belts.has(tried) or fits_nowhere(booked, tried)
+    }
+
+    if gaps.any(gap => fits_in(booked, period, gap))
+        and place_alone(edit booked, period, departures) {
+      placed.push(period)
+    }
+  }
+
+  placed
+}
+
 // Whether the period fits in a place that needs some of the gap.
 fn fits_in(booked: Bookings, period: Period, gap: Gap) -> Bool {
+  claim every first: Size {
+    if can_take(booked, period, first) and needs(period, first, gap, booked.hall.clear_minutes) {
+      result
+    }
+  }
+
   clear_minutes = booked.hall.clear_minutes
   if period.closes + clear_minutes <= gap.span.opens
       or gap.span.closes + clear_minutes <= period.opens {
     return false
   }
 
-  for first in max(gap.first - period.belts + 1, 0)..gap.first + gap.belts {
+  for first in max(gap.first - period.belts + 1, 0)..gap.end {
     if booked.fits(period, first) { return true }
   }
 
@@ -100,11 +264,23 @@ fn fits_in(booked: Bookings, period: Period, gap: Gap) -> Bool {
 
 // Gives the period its named belt, or else the earliest that fits. Returns whether there was one.
 fn place_alone(edit booked: Bookings, period: Period, departures: Flights) -> Bool {
+  claim only_adds(old booked, booked)
+  claim every other: Period {
+    booked.first_belts.has(other)
+      == ((old booked).first_belts.has(other) or (result and other == period))
+  }
+
+  claim booked.first_belts.has(period) or fits_nowhere(booked, period)
+
   if named_belt(booked.hall, departures, period) is some(first) and booked.book(period, first) {
     return true
   }
 
   for first in 0..booked.hall.belts.size {
+    invariant booked.first_belts.has(period) or every tried: Size {
+      if tried < first { not can_take(booked, period, tried) }
+    }
+
     if booked.book(period, first) { return true }
   }
 
