@@ -3,6 +3,7 @@ import ./calendar { date }
 import ./flights { Cancellation, Change, Name }
 import ./halls { Belt }
 import ./repeats { expand }
+import ./report
 import ./samples { at, dates }
 import ./shifts { Shift }
 import ./timetable { Season, plan }
@@ -395,4 +396,62 @@ test "a named belt ends when its departure is canceled" {
     :add(Schedule { ..daily("EK1"), dates: june(9, 9) }),
   ]
   expect rows(season) == ["B1 EK1 09:00 12:00: 9", "B3 EK1 09:00 12:00: 7 8 10 11 12 13"]
+}
+
+// The printed rows of "Not on the named belt", or none if there's no such table.
+fn missed(season: Season, layout: report.Rows = :patterns) -> List<Text>? {
+  printed = report.tables(plan(season), layout)
+  last_table = try printed.cut_text("\n\nNot on the named belt\n").1
+  last_table.lines()[1..].map(row => row.words().list().join(" "))
+}
+
+const just_the_ninth = "2027-06-09 2027-06-09 ..3...."
+const all_week = "2027-06-07 2027-06-13 1234567"
+
+test "two flights that can't swap their belts are both listed, under the belts that they named" {
+  var season = week([daily("EK1"), daily("EK2")])
+  season.exceptions = [moved("EK1", june(9, 9), "B2"), moved("EK2", june(9, 9), "B1")]
+  expect rows(season) == ["B1 EK1 09:00 12:00: all week", "B2 EK2 09:00 12:00: all week"]
+  expect missed(season)
+    == ["{just_the_ninth} B1 EK2 09:00 12:00", "{just_the_ninth} B2 EK1 09:00 12:00"]
+}
+
+test "a flight that lost its named belt to one that's then canceled is listed" {
+  var season = week([on_belt("EK1", "B3"), on_belt("EK2", "B3")])
+  season.exceptions = [canceled("EK1", june(7, 13))]
+  expect rows(season) == ["B1 EK2 09:00 12:00: all week"]
+  expect missed(season) == ["{all_week} B3 EK2 09:00 12:00"]
+}
+
+test "a departure that misses its named belt is listed once, however many belts it takes" {
+  season = week([on_belt("EK1", "B3", "a380")])
+  expect missed(season) == ["{all_week} B3 EK1 09:00 12:00"]
+  expect missed(season, :dates) == june(7, 13).days().map(day => "{date(day)} B3 EK1 09:00 12:00")
+
+  // Holding it as its second belt isn't enough.
+  expect missed(week([on_belt("EK1", "B2", "a380")], plain_belts(2)))
+    == ["{all_week} B2 EK1 09:00 12:00"]
+}
+
+test "a departure that names a belt and gets none is in both tables" {
+  season = week([on_belt("EK1", "B1"), on_belt("EK2", "B1")], plain_belts(1))
+  expect rows(season) == ["B1 EK1 09:00 12:00: all week", "- EK2 09:00 12:00: all week"]
+  expect missed(season) == ["{all_week} B1 EK2 09:00 12:00"]
+}
+
+test "the table is there only while a departure is off its named belt" {
+  var season = week([on_belt("EK1", "B3")])
+  expect missed(season) is none and missed(season, :dates) is none
+
+  season.exceptions = [swapped("EK1", june(9, 9), "a380")]
+  expect missed(season) == ["{just_the_ninth} B3 EK1 09:00 12:00"]
+
+  season.exceptions.push(swapped("EK1", june(9, 9), "wide"))
+  expect missed(season) is none
+
+  season.exceptions = [
+    canceled("EK1", june(9, 9)),
+    :add(Schedule { ..daily("EK1"), dates: june(9, 9) }),
+  ]
+  expect missed(season) is none
 }
