@@ -24,6 +24,10 @@ pub spec fn holds(booked: Bookings, period: Period, belt: Name) -> Bool {
   }
 }
 
+pub spec fn is_first_belt(booked: Bookings, period: Period, belt: Name) -> Bool {
+  booked.first_belts.get(period) is some(first) and booked.hall.belts[first].name == belt
+}
+
 // The patterns give each period once on each belt that it holds, and nothing else.
 pub spec fn lists_bookings(
   patterns: [Repeating<BeltOpening>],

@@ -1,6 +1,7 @@
 // A slow model that follows SPEC.md a date and a minute at a time. It uses the standard library's
 // calendar, and none of the planner's functions.
 import time
+import ./belt_plans { BeltOpening }
 import ./belts { Kind }
 import ./calendar { Pattern }
 import ./flights { Change, Exception, Problem }
@@ -220,9 +221,14 @@ fn period_line(label: Str, period: Belt) -> Text {
   line(time.date(period.opens), label, period.opens, period.closes)
 }
 
+fn belt_line(row: BeltOpening) -> Text {
+  "{row.belt} {row.flight} {row.opens.minutes} {row.closes.minutes}"
+}
+
 fn expect_belt_plan(season: Season, timetable: Timetable) {
   hall = season.hall else {
     expect timetable.belt_plan is none and timetable.unplaced is none
+    expect timetable.missed_belts is none
     return
   }
 
@@ -244,7 +250,7 @@ fn expect_belt_plan(season: Season, timetable: Timetable) {
   }
 
   placed = timetable.belt_plan else panic("a hall has a belt plan")
-  expect lines(placed, it => "{it.belt} {it.flight} {it.opens.minutes} {it.closes.minutes}")
+  expect lines(placed, belt_line)
     == model.held
       .flat_map(
         it => hall.belts[it.first..it.last + 1].map(
@@ -253,6 +259,18 @@ fn expect_belt_plan(season: Season, timetable: Timetable) {
       )
       .sorted()
 
+  first_belts =
+    Map.of(model.held, it => ((it.flown.flight, it.flown.date), hall.belts[it.first].name))
+  elsewhere = flown.filter_map(it => {
+    named = try it.belt
+    if first_belts.get((it.flight, it.date)) == named { return none }
+    period_line("{named} {it.flight}", model_belt(season, it))
+  })
+
+  missed = timetable.missed_belts else []
+  expect lines(missed, belt_line) == elsewhere.sorted()
+  expect (timetable.missed_belts is none) == elsewhere.is_empty()
+
   unplaced = timetable.unplaced else panic("a hall has a list of what it can't take")
   with_belts = Set.of(model.held.map(it => (it.flown.flight, it.flown.date)))
   flown.retain(it => not with_belts.has((it.flight, it.date)))
@@ -260,12 +278,15 @@ fn expect_belt_plan(season: Season, timetable: Timetable) {
     == flown.map(it => period_line(it.flight, model_belt(season, it))).sorted()
 
   expect unplaced.map(it => (it.value.flight, it.dates.first, it.value.opens.minutes)).is_sorted()
-  expect placed
-    .map(it => {
-      position = hall.belts.find_where(belt => belt.name == it.value.belt) else panic("it's a belt")
-      (position, it.value.opens.minutes, it.value.flight, it.dates.first, it.value.closes.minutes)
-    })
-    .is_sorted()
+  for patterns in [placed, missed] {
+    expect patterns
+      .map(it => {
+        position =
+          hall.belts.find_where(belt => belt.name == it.value.belt) else panic("it's a belt")
+        (position, it.value.opens.minutes, it.value.flight, it.dates.first, it.value.closes.minutes)
+      })
+      .is_sorted()
+  }
 }
 
 fn expect_timetable(season: Season, flown: [Flown]) {

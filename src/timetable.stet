@@ -4,7 +4,9 @@ must only panic explicitly
 part timetable_rules
 
 import json { Json }
-import ./belt_plans { BeltOpening, belt_plan, has_no_double_booking, lists_bookings }
+import ./belt_plans {
+  BeltOpening, belt_plan, has_no_double_booking, is_first_belt, lists_bookings, shows,
+}
 import ./belts { Kind, Opening, Period }
 import ./bookings { Bookings, fits_nowhere }
 import ./calendar { Day, Pattern, all_days, date }
@@ -34,6 +36,10 @@ pub data Timetable is Json {
   // A season with no hall has neither of these.
   belt_plan: List<Repeating<BeltOpening>>? = none,  // By belt, opening time, flight and date.
   unplaced: List<Repeating<Opening>>? = none,  // The periods that have no belt, ordered as above.
+
+  // The periods whose named belt isn't their first, each with the named one, and ordered as in
+  // `belt_plan`. It's none, and never empty, if there are no such periods.
+  missed_belts: List<Repeating<BeltOpening>>? = none,
 }
 
 // A pattern with no date in it, such as one whose ends are swapped.
@@ -67,9 +73,10 @@ pub fn plan(season: Season) -> Timetable {
           and has_one_period_per_departure(season, periods)
           and lists_belts(result, periods, booked)
           and leaves_out_none_that_fits(periods, booked)
+          and lists_missed_belts(result, season, periods, booked)
       }
     } else {
-      result.belt_plan is none and result.unplaced is none
+      result.belt_plan is none and result.unplaced is none and result.missed_belts is none
     }
   }
 
@@ -77,6 +84,7 @@ pub fn plan(season: Season) -> Timetable {
     has_no_double_booking(placed, hall)
   }
 
+  claim if succeeds and result.missed_belts is some(missed) { not missed.is_empty() }
   claim if succeeds { has_compact_patterns(result) }
 
   // No departure is left without a staffed belt at any minute of its usual loading time.
@@ -153,7 +161,7 @@ fn summarize(periods: [Period], roster: Roster) -> Timetable {
   claim has_season_peaks(result, periods, roster)
   claim has_daily_peaks(result, periods, roster)
   claim has_compact_patterns(result)
-  claim result.belt_plan is none and result.unplaced is none
+  claim result.belt_plan is none and result.unplaced is none and result.missed_belts is none
   claim every period in periods {
     every minute in period.opens..period.closes { has_staffed_belt(result, period.flight, minute) }
   }

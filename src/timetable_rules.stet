@@ -109,6 +109,25 @@ spec fn leaves_out_none_that_fits(periods: [Period], booked: Bookings) -> Bool {
   }
 }
 
+// Each departure with a named belt has it as its first belt, or else is listed once with it.
+// Nothing else is listed.
+spec fn lists_missed_belts(
+  timetable: Timetable,
+  season: Season,
+  periods: [Period],
+  booked: Bookings,
+) -> Bool {
+  every day: Day, row: BeltOpening {
+    listed = if timetable.missed_belts is some(missed) { occurrences(missed, day, row) } else { 0 }
+    listed == periods.count(
+      period => shows(row, day, period)
+        and amended(season.schedules, season.exceptions, period.flight, period.utc_day)?.belt
+          == row.belt
+        and not is_first_belt(booked, period, row.belt)
+    )
+  }
+}
+
 spec fn has_season_peaks(timetable: Timetable, periods: [Period], roster: Roster) -> Bool {
   is_never_short = every peak in timetable.peaks {
     every day: Day, minute: Int {
@@ -158,6 +177,7 @@ spec fn has_compact_patterns(timetable: Timetable) -> Bool {
     and is_compact(timetable.pieces)
     and (if timetable.belt_plan is some(placed) { is_compact(placed) })
     and (if timetable.unplaced is some(unplaced) { is_compact(unplaced) })
+    and (if timetable.missed_belts is some(missed) { is_compact(missed) })
     and every peak in timetable.peaks { is_compact(peak.by_date) }
 }
 
