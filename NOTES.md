@@ -1,13 +1,5 @@
 # Notes
 
-## Open questions
-
-- **What should happen when a departure doesn't fit on the belt that's named for it?** The belt may be
-  taken, be closed, not serve its kind or have too few belts after it. The ticket says only that the
-  departure takes it, which would break rule 7, or rule 9 if another departure were moved away. For
-  now those rules win: just the departures that don't fit get another belt, by the usual rules, and
-  only the belt plan shows it. Would you rather have them left without a belt, or the season refused?
-
 ## Rules that must always hold
 
 1. Expanding the patterns gives back exactly the dated belt periods, one for each departure: none
@@ -36,6 +28,8 @@
 9. An exception never moves, or takes belts from, a departure that it doesn't name.
 10. Naming a belt changes no period, piece or peak.
 11. In the finished plan, no departure is without a belt if it would fit somewhere.
+12. Each departure with a named belt has it as its first belt, or is listed once in "Not on the named
+    belt", and never both.
 
 ## Other rules
 
@@ -51,7 +45,8 @@
 - A departure that loses its belts to an unlisted kind, or to a period outside the calendar, has no
   former belt when a later `change` mends it. It still has its named belt.
 - A departure takes the `belt` that its schedule, `add` or `change` gives as its first belt, if it
-  fits there. Schedules that give one are placed before the others, in the order listed.
+  fits there, and otherwise gets another. Schedules that give one are placed before the others, in
+  the order listed, even if it can never fit.
 - Every schedule's named belt is tried before any departure that missed its own is given another, so
   one clash doesn't cost a third flight its named belt. Those that missed still come before the
   schedules that give no `belt`.

@@ -2,8 +2,8 @@
 import ./belts { Period }
 import ./bookings { Bookings }
 import ./calendar { Day, Time }
-import ./flights { Name }
-import ./halls { Hall, has_distinct_belts }
+import ./flights { Departure, Flights, Name }
+import ./halls { Hall, has_belt, has_distinct_belts }
 import ./repeats { Dated, Repeating, fold, is_compact, occurrences, times_listed }
 
 // A period on one of its belts, without its date.
@@ -22,10 +22,6 @@ pub spec fn holds(booked: Bookings, period: Period, belt: Name) -> Bool {
   booked.first_belts.get(period) is some(first) and any position, it in booked.hall.belts {
     it.name == belt and first <= position < first + period.belts
   }
-}
-
-pub spec fn is_first_belt(booked: Bookings, period: Period, belt: Name) -> Bool {
-  booked.first_belts.get(period) is some(first) and booked.hall.belts[first].name == belt
 }
 
 // The patterns give each period once on each belt that it holds, and nothing else.
@@ -108,9 +104,81 @@ pub fn belt_plan(periods: [Period], booked: Bookings) -> List<Repeating<BeltOpen
     rows.append(rows_of(period, booked))
   }
 
+  fold_by_belt(rows, booked.hall)
+}
+
+// Whether the row is the period's, with a belt that's named for it and that isn't its first.
+pub spec fn is_missed(
+  row: BeltOpening,
+  day: Day,
+  period: Period,
+  departure: Departure?,
+  booked: Bookings,
+) -> Bool {
+  shows(row, day, period)
+    and departure?.belt == row.belt
+    and if booked.first_belts.get(period) is some(first) {
+      booked.hall.belts[first].name != row.belt
+    }
+}
+
+// Lists the periods that didn't get their named belt as their first, each under that belt.
+pub fn missed_belts(
+  periods: [Period],
+  departures: Flights,
+  booked: Bookings,
+) -> List<Repeating<BeltOpening>> {
+  proved require every flight: Name, day: Day {
+    if departures.departure(flight, day)?.belt is some(name) { has_belt(booked.hall, name) }
+  }
+
+  claim every day: Day, row: BeltOpening {
+    occurrences(result, day, row) == periods.count(
+      period => is_missed(
+        row,
+        day,
+        period,
+        departures.departure(period.flight, period.utc_day),
+        booked,
+      )
+    )
+  }
+
+  claim is_compact(result)
+
+  var rows = List<Dated<BeltOpening>>()
+  for done, period in periods {
+    invariant every day: Day, row: BeltOpening {
+      times_listed(rows, day, row) == periods[..done].count(
+        it => is_missed(row, day, it, departures.departure(it.flight, it.utc_day), booked)
+      )
+    }
+
+    named = departures.departure(period.flight, period.utc_day)?.belt else continue
+    if booked.first_belts.get(period) is some(first) and booked.hall.belts[first].name == named {
+      continue
+    }
+
+    rows.push(on_belt(period, named))
+  }
+
+  fold_by_belt(rows, booked.hall)
+}
+
+fn fold_by_belt(rows: [Dated<BeltOpening>], hall: Hall) -> List<Repeating<BeltOpening>> {
+  proved require every day: Day, row: BeltOpening {
+    if times_listed(rows, day, row) > 0 { has_belt(hall, row.belt) }
+  }
+
+  claim every day: Day, row: BeltOpening {
+    occurrences(result, day, row) == times_listed(rows, day, row)
+  }
+
+  claim is_compact(result)
+
   var positions = Map<Name, Size>()
-  for position, belt in booked.hall.belts { positions[belt.name] = position }
-  prove every belt in booked.hall.belts { positions.has(belt.name) }
+  for position, belt in hall.belts { positions[belt.name] = position }
+  prove every belt in hall.belts { positions.has(belt.name) }
   patterns = fold(rows)
   prove every it in patterns { occurrences(patterns, it.dates.first, it.value) > 0 }
   prove every it in patterns { positions.has(it.value.belt) }

@@ -1,7 +1,7 @@
 // The baggage hall: its belts, and what each of them may be used for. Its dates are local.
 import ./belts { Kind, Period }
 import ./calendar { Day, Pattern, minutes_per_day }
-import ./flights { Exception, Flights, Name, Schedule }
+import ./flights { Exception, Flights, Name, Schedule, amended }
 
 // The least time between two periods on one belt.
 pub type ClearMinutes = Int where 0 <= it <= 240
@@ -82,6 +82,24 @@ pub spec fn has_named_belts(hall: Hall?, schedules: [Schedule], exceptions: [Exc
         :cancel(_) => true
       }
     }
+}
+
+pub proof fn named_belt_is_in_hall(
+  hall: Hall,
+  schedules: [Schedule],
+  exceptions: [Exception],
+  flight: Name,
+  day: Day,
+) {
+  require has_named_belts(hall, schedules, exceptions)
+
+  claim if amended(schedules, exceptions, flight, day)?.belt is some(name) { has_belt(hall, name) }
+
+  if not exceptions.is_empty() {
+    named_belt_is_in_hall(hall, schedules, exceptions[..exceptions.size - 1], flight, day)
+  } else if not schedules.is_empty() {
+    named_belt_is_in_hall(hall, schedules[..schedules.size - 1], exceptions, flight, day)
+  }
 }
 
 pub fn check_named_belts(hall: Hall?, schedules: [Schedule], exceptions: [Exception]) {

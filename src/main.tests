@@ -250,6 +250,31 @@ test "a belt that isn't in the hall is refused, even for canceled departures" wi
   })
 }
 
+test "a missed belt adds a last table, and is no mistake" with scenarios {
+  with_tool(() => {
+    fitting = with_belt(`"belt": "B3"`)
+    too_wide = with_belt(`"belt": "B3"`, `"action": "change", "kind": "a380"`)
+    printed = run_command("", input: too_wide)
+    expect printed.exit_code == 0 and printed.stderr == ""
+    expect printed.stdout.lines().last_items(4) == [
+      "",
+      "Not on the named belt",
+      "From        To          Days     Belt  Flight  Opens  Closes",
+      "2027-06-07  2027-06-13  1234567  B3    EK1     09:00  12:00",
+    ]
+
+    expect render(too_wide, :json)
+      .words()
+      .list()
+      .join("")
+      .ends_with(
+        `"unplaced":[],"missed_belts":[{"dates":{"from":"2027-06-07","to":"2027-06-13","days":"1234567"},`
+          + `"value":{"belt":"B3","flight":"EK1","opens":"09:00","closes":"12:00"}}]}`
+      )
+    expect render(fitting, :json).ends_with("\"unplaced\": []\n}\n")
+  })
+}
+
 test "a belt is refused in a season with no hall" with scenarios {
   with_tool(() => {
     season = with_belt(`"belt": "B1"`).cut_text(`,"hall"`).0 + "}"

@@ -47,6 +47,11 @@ pub fn tables(timetable: Timetable, rows: Rows) -> Text {
     sections.push(section("Without a belt", lines))
   }
 
+  if timetable.missed_belts is some(missed) {
+    lines = dated_table(missed, rows, ["Belt", "Flight", "Opens", "Closes"], belt_cells)
+    sections.push(section("Not on the named belt", lines))
+  }
+
   sections.join("\n")
 }
 

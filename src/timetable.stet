@@ -4,9 +4,7 @@ must only panic explicitly
 part timetable_rules
 
 import json { Json }
-import ./belt_plans {
-  BeltOpening, belt_plan, has_no_double_booking, is_first_belt, lists_bookings, shows,
-}
+import ./belt_plans { BeltOpening, belt_plan, has_no_double_booking, is_missed, lists_bookings }
 import ./belts { Kind, Opening, Period }
 import ./bookings { Bookings, fits_nowhere }
 import ./calendar { Day, Pattern, all_days, date }
@@ -130,6 +128,17 @@ pub fn plan(season: Season) -> Timetable {
 
     timetable.belt_plan = belt_plan(periods, booked)
     timetable.unplaced = fold_periods(periods.filter(period => not booked.first_belts.has(period)))
+
+    prove every flight: Name, day: Day {
+      if departures.departure(flight, day)?.belt is some(name) { halls.has_belt(hall, name) }
+    } by {
+      halls.named_belt_is_in_hall(hall, season.schedules, season.exceptions, flight, day)
+    }
+
+    missed = belt_plans.missed_belts(periods, departures, booked)
+    if not missed.is_empty() { timetable.missed_belts = missed }
+    proof missed_belts_are_the_seasons(season, departures, periods, booked)
+    prove lists_missed_belts(timetable, season, periods, booked)
   }
 
   timetable

@@ -45,13 +45,17 @@ spec fn has_one_period_per_departure(season: Season, periods: [Period]) -> Bool 
   }
 }
 
+spec fn departure_of(season: Season, period: Period) -> Departure? {
+  amended(season.schedules, season.exceptions, period.flight, period.utc_day)
+}
+
 // Each period has the date of its departure, so no other date's can be counted for it.
 proof fn periods_are_the_departures(season: Season, periods: [Period]) {
   require can_be_planned(season), has_one_period_per_departure(season, periods)
 
   claim every period: Period {
-    departure = amended(season.schedules, season.exceptions, period.flight, period.utc_day)
-    periods.has(period) == belts.is_period_of(period, departure, season.kinds, season.peak_dates)
+    periods.has(period)
+      == belts.is_period_of(period, departure_of(season, period), season.kinds, season.peak_dates)
   } by {
     prove all_days()[period.utc_day - calendar.first_day] == period.utc_day
     prove periods.has(period) == (periods.count_of(period) > 0)
@@ -119,11 +123,42 @@ spec fn lists_missed_belts(
 ) -> Bool {
   every day: Day, row: BeltOpening {
     listed = if timetable.missed_belts is some(missed) { occurrences(missed, day, row) } else { 0 }
-    listed == periods.count(
-      period => shows(row, day, period)
-        and amended(season.schedules, season.exceptions, period.flight, period.utc_day)?.belt
-          == row.belt
-        and not is_first_belt(booked, period, row.belt)
+    listed
+      == periods.count(period => is_missed(row, day, period, departure_of(season, period), booked))
+  }
+}
+
+proof fn missed_belts_are_the_seasons(
+  season: Season,
+  departures: Flights,
+  periods: [Period],
+  booked: Bookings,
+) {
+  require every flight: Name, day: Day {
+    departures.departure(flight, day) == amended(season.schedules, season.exceptions, flight, day)
+  }
+
+  claim every day: Day, row: BeltOpening {
+    periods.count(
+      period => is_missed(
+        row,
+        day,
+        period,
+        departures.departure(period.flight, period.utc_day),
+        booked,
+      )
+    ) == periods.count(period => is_missed(row, day, period, departure_of(season, period), booked))
+  } by {
+    count_same(
+      periods,
+      period => is_missed(
+        row,
+        day,
+        period,
+        departures.departure(period.flight, period.utc_day),
+        booked,
+      ),
+      period => is_missed(row, day, period, departure_of(season, period), booked),
     )
   }
 }

@@ -83,6 +83,7 @@ check 170 1500 some
 for belts in 170 60; do
   check "$belts" 180 some 1
   grep -q "^2027-03-28  B$((belts - 1))  *F1 " dates
+  grep -q '^Not on the named belt$' dates
   sed '/^Belt plan$/,$d' dates > named
   season "$belts" 180 | "$PROGRAM" --format dates | sed '/^Belt plan$/,$d' | cmp - named
 done
