@@ -55,8 +55,38 @@ pub fn tables(timetable: Timetable, rows: Rows) -> Text {
   sections.join("\n")
 }
 
+// Lines up the columns itself, since `unicode.format_table` would drop the direction marks.
 fn section(title: Str, table_rows: [List<Text>]) -> Text {
-  "{title}\n{unicode.format_table(table_rows, [])}"
+  var widths = List.filled(table_rows[0].size, 0)
+  for row in table_rows {
+    for column, cell in row {
+      widths[column] = max(widths[column], unicode.display_width(cell))
+    }
+  }
+
+  var text = "{title}\n"
+  for row in table_rows {
+    for column, cell in row {
+      mark = if has_right_to_left(cell) { left_to_right_mark } else { "" }
+      text.add("{mark}{cell}{mark}")
+      if column < row.size - 1 {
+        for _ in unicode.display_width(cell)..widths[column] + 2 { text.push(' ') }
+      }
+    }
+
+    text.push('\n')
+  }
+
+  text
+}
+
+// Around a right-to-left name, this keeps the numbers in other cells from being laid out with it.
+const left_to_right_mark = "\u{200e}"
+
+fn has_right_to_left(cell: Str) -> Bool {
+  cell.chars.any(
+    char => char is '\u{590}'..='\u{8ff}' | '\u{fb1d}'..='\u{fdff}' | '\u{fe70}'..='\u{fefc}'
+  )
 }
 
 fn opening_cells(opening: Opening) -> List<Text> {
