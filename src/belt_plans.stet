@@ -181,9 +181,8 @@ fn fold_by_belt(rows: [Dated<BeltOpening>], hall: Hall) -> List<Repeating<BeltOp
   prove every belt in hall.belts { positions.has(belt.name) }
   patterns = fold(rows)
   prove every it in patterns { occurrences(patterns, it.dates.first, it.value) > 0 }
-  prove every it in patterns { positions.has(it.value.belt) }
   patterns.sorted_by(it => {
-    position = positions.get(it.value.belt) else panic("a booked belt is in the hall")
+    position = positions.get(it.value.belt) else panic("a listed belt is in the hall")
     (position, it.value.opens.minutes, it.value.flight[..], it.dates.first, it.value.closes.minutes)
   })
 }

@@ -119,16 +119,13 @@ fn check_has_belt(hall: Hall?, flight: Name, name: Name) {
   if not given.belts.any(belt => belt.name == name) { fail Problem.unknown_belt(flight, name) }
 }
 
-pub fn Hall.position_of(self, name: Name) -> Size {
-  proved require has_belt(self, name)
-
-  claim result < @belts.size and @belts[result].name == name
-
-  @belts.find_where(belt => belt.name == name) else panic("a named belt is in the hall")
-}
-
 // The position of the belt that's named for the period's departure.
 pub fn named_belt(hall: Hall, departures: Flights, period: Period) -> Size? {
+  spec named = departures.departure(period.flight, period.utc_day)?.belt
+
+  claim (result is not none) == (named is some(name) and has_belt(hall, name))
+  claim if result is some(first) { first < hall.belts.size and named == hall.belts[first].name }
+
   name = try departures.departure(period.flight, period.utc_day)?.belt
   hall.belts.find_where(belt => belt.name == name)
 }

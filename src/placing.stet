@@ -133,9 +133,11 @@ fn place_schedules(
 
   // A named belt is never lost to a flight that's listed later, or that named none.
   claim every i, schedule in schedules {
-    if schedule.belt is some(name) {
-      every period in named_periods(departures, :add(schedule), kinds, peak_dates) {
-        is_honored(result, schedules[..i + 1], period, hall.position_of(name))
+    every period: Period {
+      if names(:add(schedule), period.flight, period.utc_day)
+          and is_flown(period, departures, kinds, peak_dates)
+          and named_belt(hall, departures, period) is some(first) {
+        is_honored(result, schedules[..i + 1], period, first)
       }
     }
   }
@@ -148,9 +150,11 @@ fn place_schedules(
     }
 
     invariant every i, earlier in schedules[..done] {
-      if earlier.belt is some(name) {
-        every period in named_periods(departures, :add(earlier), kinds, peak_dates) {
-          is_honored(booked, schedules[..i + 1], period, hall.position_of(name))
+      every period: Period {
+        if names(:add(earlier), period.flight, period.utc_day)
+            and is_flown(period, departures, kinds, peak_dates)
+            and named_belt(hall, departures, period) is some(first) {
+          is_honored(booked, schedules[..i + 1], period, first)
         }
       }
     }
@@ -164,7 +168,23 @@ fn place_schedules(
 
     if schedule.belt is none { continue }
     group = named_periods(departures, :add(schedule), kinds, peak_dates)
+    spec before = booked
     groups.push(book_named(edit booked, group, departures))
+
+    // Only named belts have been given, so any departure that's in the way is on its own.
+    prove every period, first in booked.first_belts {
+      is_named_for(hall, schedules[..done + 1], period, first)
+    }
+
+    // So the rule holds for this schedule.
+    prove every period in group {
+      if named_belt(hall, departures, period) is some(first) {
+        is_honored(booked, schedules[..done + 1], period, first)
+      }
+    }
+
+    // It still holds for the earlier ones, since nothing has moved.
+    prove only_adds(before, booked)
   }
 
   for done, schedule in schedules {
@@ -195,7 +215,6 @@ fn place_groups(edit booked: Bookings, groups: [List<Period>]) {
   }
 
   for done, next in groups {
-    invariant only_adds(old booked, booked)
     invariant every period: Period {
       if any group in groups[..done] { group.has(period) } {
         booked.first_belts.has(period) or fits_nowhere(booked, period)
@@ -299,14 +318,6 @@ fn rebook(edit booked: Bookings, before: [Period], after: [Period], departures: 
 
   missed = book_named(edit booked, after, departures)
   spec named = booked
-  prove every period in after {
-    if named_belt(named.hall, departures, period) is some(first)
-        and (before.has(period) or not (old booked).first_belts.has(period)) {
-      named.first_belts.get(period) == first
-        or (not named.first_belts.has(period) and not can_take(named, period, first))
-    }
-  }
-
   prove every other, at in named.first_belts {
     named_belt(named.hall, departures, other) == at
       or (not before.has(other) and (old booked).first_belts.get(other) == at)

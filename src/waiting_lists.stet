@@ -42,13 +42,7 @@ pub fn WaitingList.add(edit self, group: [Period], booked: Bookings) {
       == ((old self).has(period) or (group.has(period) and not booked.first_belts.has(period)))
   }
 
-  for done, period in group {
-    invariant every other: Period {
-      @has(other)
-        == ((old self).has(other)
-          or (group[..done].has(other) and not booked.first_belts.has(other)))
-    }
-
+  for period in group {
     if not booked.first_belts.has(period) { @insert(period) }
   }
 }
@@ -77,13 +71,7 @@ pub fn WaitingList.withdraw(edit self, group: [Period], booked: Bookings) -> Lis
   }
 
   var gaps = List<Gap>()
-  for done, period in group {
-    invariant every other: Period {
-      @has(other)
-        == ((old self).has(other)
-          and (not group[..done].has(other) or booked.first_belts.has(other)))
-    }
-
+  for period in group {
     match booked.first_belts.get(period) {
       some(first) => gaps.push(Gap { span: span_of(period), first, end: first + period.belts })
       none => @remove(period)
@@ -170,15 +158,7 @@ fn WaitingList.gaps_by_day(self, gaps: [Gap], clear_minutes: ClearMinutes) -> Ma
   }
 
   var by_day = Map<Int, List<Gap>>()
-  for done, gap in gaps {
-    invariant every earlier in gaps[..done] {
-      every period: Period {
-        if @has(period) and not are_apart(span_of(period), earlier.span, clear_minutes) {
-          by_day.get(day_of(period.opens)) is some(near) and near.has(earlier)
-        }
-      }
-    }
-
+  for gap in gaps {
     first_day = day_of(gap.span.opens - clear_minutes - @longest_minutes)
     spec before = by_day
     for day in first_day..day_of(gap.span.closes + clear_minutes) + 1 {
