@@ -6,7 +6,8 @@
    lost, added or doubled.
 2. A belt opens and closes at the right local time before its flight, earlier on a peak date. If
    that moves it across midnight, its weekdays and its date range move with it.
-3. An exception changes only the flight and the dates that it names. Exceptions apply in order.
+3. An exception changes only the flight and the dates that it names, though a belt that it frees may
+   go to another. Exceptions apply in order.
 4. Cutting at shifts neither loses nor adds a belt minute for any flight, and gives each minute to
    the shift that's on duty.
 5. No shift ever needs more belts than its peak, and at some minute it needs that many. A departure
