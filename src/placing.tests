@@ -2,7 +2,7 @@
 import ./calendar { date }
 import ./flights { Cancellation, Change, Name }
 import ./halls { Belt }
-import ./repeats { expand }
+import ./repeats { Repeating, expand }
 import ./report
 import ./samples { at, dates }
 import ./shifts { Shift }
@@ -454,4 +454,83 @@ test "the table is there only while a departure is off its named belt" {
     :add(Schedule { ..daily("EK1"), dates: june(9, 9) }),
   ]
   expect missed(season) is none
+}
+
+test "a third flight that's waiting takes a belt that two others were about to swap" {
+  var season = week([daily("EK1"), daily("EK2", "14:00"), daily("EK3")], plain_belts(1))
+  season.exceptions = [retimed("EK1", june(9, 9), "14:00"), retimed("EK2", june(9, 9), "08:00")]
+  expect rows(season) == [
+    "B1 EK1 09:00 12:00: 7 8 10 11 12 13",
+    "B1 EK3 09:00 12:00: 9",
+    "B1 EK1 15:00 18:00: 9",
+    "B1 EK2 15:00 18:00: 7 8 10 11 12 13",
+    "- EK2 09:00 12:00: 9",
+    "- EK3 09:00 12:00: 7 8 10 11 12 13",
+  ]
+}
+
+test "a departure on another belt returns to its freed named belt only when it's changed" {
+  var season = week([on_belt("EK1", "B3"), on_belt("EK2", "B3")])
+  season.exceptions = [canceled("EK1", june(7, 13)), swapped("EK2", june(9, 9), "wide")]
+  expect rows(season) == ["B1 EK2 09:00 12:00: 7 8 10 11 12 13", "B3 EK2 09:00 12:00: 9"]
+  expect missed(season) == ["2027-06-07 2027-06-13 12.4567 B3 EK2 09:00 12:00"]
+}
+
+test "a freed belt goes to a departure of the day before, which only lacked the clearing time" {
+  var season = week([daily("EK1", "23:10"), daily("EK2", "20:00")], plain_belts(1))
+  expect rows(season) == ["B1 EK1 00:10 03:10: 8 9 10 11 12 13 14", "- EK2 21:00 00:00+1: all week"]
+
+  season.exceptions = [canceled("EK1", june(9, 9))]
+  expect rows(season) == [
+    "B1 EK1 00:10 03:10: 8 9 11 12 13 14",
+    "B1 EK2 21:00 00:00+1: 9",
+    "- EK2 21:00 00:00+1: 7 8 10 11 12 13",
+  ]
+}
+
+test "a schedule goes ahead of the others even if its named belt can never fit" {
+  season = week([daily("EK1"), on_belt("EK2", "B2", "a380")], plain_belts(2))
+  expect rows(season) == [
+    "B1 EK2 09:00 12:00: all week",
+    "B2 EK2 09:00 12:00: all week",
+    "- EK1 09:00 12:00: all week",
+  ]
+  expect missed(season) == ["{all_week} B2 EK2 09:00 12:00"]
+}
+
+test "missed belts are listed in the hall's order, and not by name" {
+  season = week(
+    [on_belt("EK1", "B1"), on_belt("EK2", "B1"), on_belt("EK3", "B3"), on_belt("EK4", "B3")],
+    plain_belts(3).reversed(),
+  )
+
+  expect rows(season) == [
+    "B3 EK3 09:00 12:00: all week",
+    "B2 EK2 09:00 12:00: all week",
+    "B1 EK1 09:00 12:00: all week",
+    "- EK4 09:00 12:00: all week",
+  ]
+  expect missed(season) == ["{all_week} B3 EK4 09:00 12:00", "{all_week} B1 EK2 09:00 12:00"]
+}
+
+test "of two mistakes, an exception's is reported before a kind's, and after a belt's" {
+  var season = week([daily("EK1")])
+  season.exceptions = [canceled("EK9", june(9, 9))]
+  unlisted = Season { ..season, schedules: [daily("EK1", kind: "tba")] }
+  repeated = Season { ..season, kinds: season.kinds + [season.kinds[0]] }
+  expect plan(each(unlisted, repeated)) fails flights.Problem.no_departure("EK9", june(9, 9))
+
+  season.schedules = [on_belt("EK1", "B9")]
+  expect plan(season) fails halls.Problem.unknown_belt("EK1", "B9")
+}
+
+test "the peaks by date follow the order of the schedules" {
+  both = [daily("EK1"), Schedule { ..daily("EK2"), dates: june(9, 10) }]
+  peaks = [
+    Repeating { dates: dates("2027-06-07", "2027-06-13", "12..567"), value: 1 },
+    Repeating { dates: dates("2027-06-09", "2027-06-10", "..34..."), value: 2 },
+  ]
+
+  expect plan(week(both)).peaks[0].by_date == peaks
+  expect plan(week(both.reversed())).peaks[0].by_date == peaks.reversed()
 }
