@@ -164,14 +164,17 @@ pub spec fn names(exception: Exception, flight: Name, day: Day) -> Bool {
   }
 }
 
+// Whether these are the departures that the schedules give, once the exceptions have applied.
+pub spec fn Flights.come_from(self, schedules: [Schedule], exceptions: [Exception]) -> Bool {
+  every flight: Name, day: Day {
+    @departure(flight, day) == amended(schedules, exceptions, flight, day)
+  }
+}
+
 // Expands the schedules, and then applies the exceptions in order.
 pub fn Flights.new(schedules: [Schedule], exceptions: [Exception]) -> Flights {
   claim succeeds == is_consistent(schedules, exceptions)
-  claim if succeeds {
-    every flight: Name, day: Day {
-      result.departure(flight, day) == amended(schedules, exceptions, flight, day)
-    }
-  }
+  claim if succeeds { result.come_from(schedules, exceptions) }
 
   // Where no exception names a flight and a date, the schedules alone decide.
   claim if succeeds {
@@ -218,17 +221,29 @@ pub fn Flights.new(schedules: [Schedule], exceptions: [Exception]) -> Flights {
       }
     }
 
+    flights.check_is_new(schedule)
     flights.add(schedule)
   }
 
   for done, exception in exceptions {
-    invariant every flight: Name, day: Day {
-      flights.departure(flight, day) == amended(schedules, exceptions[..done], flight, day)
-    }
-
+    invariant flights.come_from(schedules, exceptions[..done])
     invariant every i in 0..done { is_accepted(schedules, exceptions[..i], exceptions[i]) }
 
     flights.apply(exception)
+  }
+
+  flights
+}
+
+// The departures before any exception, for a season that `Flights.new` has already accepted.
+pub fn Flights.as_scheduled(schedules: [Schedule]) -> Flights {
+  claim result.come_from(schedules, [])
+
+  var flights = Flights {}
+  for done, schedule in schedules {
+    invariant flights.come_from(schedules[..done], [])
+
+    flights.add(schedule)
   }
 
   flights
@@ -322,6 +337,7 @@ pub spec fn is_accepted(schedules: [Schedule], earlier: [Exception], next: Excep
   if next is :add(_) { not names_a_departure } else { names_a_departure and is_clear }
 }
 
+// Refuses the exception, or else amends the departures by it.
 pub fn Flights.apply(edit self, exception: Exception) {
   spec names_a_departure = any flight: Name, day: Day {
     names(exception, flight, day) and (old self).departure(flight, day) is not none
@@ -363,6 +379,26 @@ pub fn Flights.apply(edit self, exception: Exception) {
   }
 
   match exception {
+    :cancel(cancellation) => @check_departs(cancellation.flight, cancellation.dates)
+    :change(change) => {
+      @check_departs(change.flight, change.dates)
+      check_day_is_clear(change, @by_name[change.flight])
+    }
+    :add(schedule) => @check_is_new(schedule)
+  }
+
+  @amend(exception)
+}
+
+// Does what the exception says, without asking whether it should be refused.
+pub fn Flights.amend(edit self, exception: Exception) {
+  claim every flight: Name, day: Day {
+    was = (old self).departure(flight, day)
+    @departure(flight, day)
+      == if names(exception, flight, day) { outcome(exception, was) } else { was }
+  }
+
+  match exception {
     :cancel(cancellation) => @cancel(cancellation)
     :change(change) => @change(change)
     :add(schedule) => @add(schedule)
@@ -390,13 +426,9 @@ pub spec fn outcome(exception: Exception, before: Departure?) -> Departure? {
 }
 
 fn Flights.add(edit self, schedule: Schedule) {
-  claim fails == any day: Day {
-    schedule.dates.has(day) and (old self).departure(schedule.flight, day) is not none
-  }
-
   claim every flight: Name, day: Day {
     @departure(flight, day)
-      == if succeeds and flight == schedule.flight and schedule.dates.has(day) {
+      == if flight == schedule.flight and schedule.dates.has(day) {
         Departure { kind: schedule.kind, departs: schedule.departs, belt: schedule.belt }
       } else {
         (old self).departure(flight, day)
@@ -404,10 +436,6 @@ fn Flights.add(edit self, schedule: Schedule) {
   }
 
   days = schedule.dates.days()
-  if days.first_where(day => @departure(schedule.flight, day) is not none) is some(day) {
-    fail Problem.flies_twice(schedule.flight, day)
-  }
-
   edit departures = @by_name.get_or_insert(schedule.flight, Map())
   added = Departure { kind: schedule.kind, departs: schedule.departs, belt: schedule.belt }
   for done, next in days {
@@ -421,23 +449,21 @@ fn Flights.add(edit self, schedule: Schedule) {
 }
 
 fn Flights.cancel(edit self, cancellation: Cancellation) {
-  @check_departs(cancellation.flight, cancellation.dates)
-  @by_name[cancellation.flight].retain((day, _) => not cancellation.dates.has(day))
+  edit departures = @by_name.get(cancellation.flight) else return
+  departures.retain((day, _) => not cancellation.dates.has(day))
 }
 
 fn Flights.change(edit self, change: Change) {
   claim every flight: Name, day: Day {
     @departure(flight, day)
-      == if succeeds and flight == change.flight and change.dates.has(day) {
+      == if flight == change.flight and change.dates.has(day) {
         outcome(:change(change), (old self).departure(flight, day))
       } else {
         (old self).departure(flight, day)
       }
   }
 
-  @check_departs(change.flight, change.dates)
-  check_day_is_clear(change, @by_name[change.flight])
-  edit departures = @by_name[change.flight]
+  edit departures = @by_name.get(change.flight) else return
   spec before = departures
   for day, edit departure in departures {
     if change.dates.has(day) {
@@ -456,6 +482,17 @@ fn Flights.change(edit self, change: Change) {
       } else {
         before.get(day)
       }
+  }
+}
+
+fn Flights.check_is_new(self, schedule: Schedule) {
+  claim fails == any day: Day {
+    schedule.dates.has(day) and @departure(schedule.flight, day) is not none
+  }
+
+  departures = @by_name.get(schedule.flight) else return
+  if schedule.dates.days().first_where(day => departures.has(day)) is some(day) {
+    fail Problem.flies_twice(schedule.flight, day)
   }
 }
 

@@ -2,12 +2,16 @@
 import ./belts { Kind, Period, has_distinct_names, is_period_of }
 import ./bookings { Bookings, can_take, clash, fits_nowhere, has_belts_for, only_adds }
 import ./calendar { Day, Pattern }
-import ./flights { Exception, Flights, Name, Schedule, amended, is_accepted, names }
+import ./flights { Exception, Flights, Name, Schedule, amended, names }
 import ./halls { ClearMinutes, Hall, has_named_belts, named_belt }
 import ./timelines { Timeline, span_of }
 import ./waiting_lists { WaitingList }
 
 // Places the schedules, as if there were no exceptions, and then takes those in order.
+//
+// This starts over from the schedules, since a departure's belt depends on what was free when each
+// exception came, and the final departures don't show that. `plan` makes its own pass first, so
+// that a mistake is refused before any of this slower work, and nothing is left to refuse here.
 pub fn place(
   hall: Hall,
   schedules: [Schedule],
@@ -16,21 +20,19 @@ pub fn place(
   peak_dates: [Pattern],
 ) -> Bookings {
   proved require has_named_belts(hall, schedules, exceptions), has_distinct_names(kinds)
+  proved require flights.is_consistent(schedules, exceptions)
 
-  claim succeeds == flights.is_consistent(schedules, exceptions)
-  claim if succeeds { result.hall == hall }
-  claim if succeeds {
-    every period: Period {
-      departure = amended(schedules, exceptions, period.flight, period.utc_day)
-      if is_period_of(period, departure, kinds, peak_dates) {
-        result.first_belts.has(period) or fits_nowhere(result, period)
-      } else {
-        not result.first_belts.has(period)
-      }
+  claim result.hall == hall
+  claim every period: Period {
+    departure = amended(schedules, exceptions, period.flight, period.utc_day)
+    if is_period_of(period, departure, kinds, peak_dates) {
+      result.first_belts.has(period) or fits_nowhere(result, period)
+    } else {
+      not result.first_belts.has(period)
     }
   }
 
-  var departures = Flights(schedules, [])
+  var departures = Flights.as_scheduled(schedules)
   var booked = place_schedules(hall, schedules, departures, kinds, peak_dates)
   var waiting = WaitingList()
   for done, schedule in schedules {
@@ -45,11 +47,7 @@ pub fn place(
   }
 
   for done, exception in exceptions {
-    invariant every flight: Name, day: Day {
-      departures.departure(flight, day) == amended(schedules, exceptions[..done], flight, day)
-    }
-
-    invariant every i in 0..done { is_accepted(schedules, exceptions[..i], exceptions[i]) }
+    invariant departures.come_from(schedules, exceptions[..done])
     invariant is_settled(booked, waiting, departures, kinds, peak_dates)
 
     apply(edit booked, edit waiting, edit departures, exception, kinds, peak_dates)
@@ -242,7 +240,7 @@ fn apply(
   proved require is_settled(booked, waiting, departures, kinds, peak_dates)
 
   claim booked.hall == old booked.hall
-  claim if succeeds { is_settled(booked, waiting, departures, kinds, peak_dates) }
+  claim is_settled(booked, waiting, departures, kinds, peak_dates)
 
   // Only the departures that it names lose or change belts.
   claim every period, first in (old booked).first_belts {
@@ -252,7 +250,7 @@ fn apply(
   }
 
   before = named_periods(departures, exception, kinds, peak_dates)
-  departures.apply(exception)
+  departures.amend(exception)
   after = named_periods(departures, exception, kinds, peak_dates)
   gaps = waiting.withdraw(before, booked)
   rebook(edit booked, before, after, departures)
