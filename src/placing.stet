@@ -5,6 +5,7 @@ import ./calendar { Day, Pattern }
 import ./flights { Exception, Flights, Name, Schedule, amended, names }
 import ./halls { ClearMinutes, Hall, has_named_belts, named_belt }
 import ./timelines { Timeline, span_of }
+import ./traffic { Traffic }
 import ./waiting_lists { WaitingList }
 
 // Places the schedules, as if there were no exceptions, and then takes those in order.
@@ -32,65 +33,54 @@ pub fn place(
     }
   }
 
-  var departures = Flights.as_scheduled(schedules)
-  var booked = place_schedules(hall, schedules, departures, kinds, peak_dates)
+  var traffic = Traffic(Flights.as_scheduled(schedules), kinds, peak_dates)
+  var booked = place_schedules(hall, schedules, traffic)
   var waiting = WaitingList()
   for done, schedule in schedules {
     invariant every period: Period {
       waiting.has(period)
-        == (is_flown(period, departures, kinds, peak_dates)
+        == (traffic.has(period)
           and not booked.first_belts.has(period)
           and lists(schedules[..done], period))
     }
 
-    waiting.add(named_periods(departures, :add(schedule), kinds, peak_dates), booked)
+    waiting.add(traffic.periods_on(schedule.flight, schedule.dates), booked)
   }
 
   for done, exception in exceptions {
-    invariant departures.come_from(schedules, exceptions[..done])
-    invariant is_settled(booked, waiting, departures, kinds, peak_dates)
+    invariant traffic.departures.come_from(schedules, exceptions[..done])
+    invariant traffic.kinds == kinds and traffic.peak_dates == peak_dates
+    invariant is_settled(booked, waiting, traffic)
 
-    apply(edit booked, edit waiting, edit departures, exception, kinds, peak_dates)
+    apply(edit booked, edit waiting, edit traffic, exception)
   }
 
   booked
 }
 
-spec fn is_flown(
-  period: Period,
-  departures: Flights,
-  kinds: [Kind],
-  peak_dates: [Pattern],
-) -> Bool {
-  is_period_of(period, departures.departure(period.flight, period.utc_day), kinds, peak_dates)
-}
-
 // Each departure's period has belts, or else fits nowhere and is waiting. No other period does
 // either.
-spec fn is_settled(
-  booked: Bookings,
-  waiting: WaitingList,
-  departures: Flights,
-  kinds: [Kind],
-  peak_dates: [Pattern],
-) -> Bool {
+spec fn is_settled(booked: Bookings, waiting: WaitingList, traffic: Traffic) -> Bool {
   every period: Period {
-    is_flown(period, departures, kinds, peak_dates)
-        == (booked.first_belts.has(period) or waiting.has(period))
+    traffic.has(period) == (booked.first_belts.has(period) or waiting.has(period))
       and if waiting.has(period) {
         not booked.first_belts.has(period) and fits_nowhere(booked, period)
       }
   }
 }
 
+spec fn is_listed_in(schedule: Schedule, period: Period) -> Bool {
+  schedule.flight == period.flight and schedule.dates.has(period.utc_day)
+}
+
 spec fn lists(schedules: [Schedule], period: Period) -> Bool {
-  any schedule in schedules { names(:add(schedule), period.flight, period.utc_day) }
+  any schedule in schedules { is_listed_in(schedule, period) }
 }
 
 // Whether one of these schedules lists the period's departure, and names the belt at `first`.
 spec fn is_named_for(hall: Hall, schedules: [Schedule], period: Period, first: Size) -> Bool {
   first < hall.belts.size and any schedule in schedules {
-    names(:add(schedule), period.flight, period.utc_day) and schedule.belt == hall.belts[first].name
+    is_listed_in(schedule, period) and schedule.belt == hall.belts[first].name
   }
 }
 
@@ -105,26 +95,20 @@ spec fn is_honored(booked: Bookings, schedules: [Schedule], period: Period, firs
 
 // Schedules that name a belt come first. Each of them tries its belt before any other is chosen, so
 // that a departure which doesn't fit on its own can't take one that's named for a later flight.
-fn place_schedules(
-  hall: Hall,
-  schedules: [Schedule],
-  departures: Flights,
-  kinds: [Kind],
-  peak_dates: [Pattern],
-) -> Bookings {
-  proved require has_named_belts(hall, schedules, []), has_distinct_names(kinds)
+fn place_schedules(hall: Hall, schedules: [Schedule], traffic: Traffic) -> Bookings {
+  proved require has_named_belts(hall, schedules, [])
   proved require every schedule in schedules {
     every day: Day {
       if schedule.dates.has(day) {
-        departures.departure(schedule.flight, day)?.belt == schedule.belt
+        traffic.departures.departure(schedule.flight, day)?.belt == schedule.belt
       }
     }
   }
 
   claim result.hall == hall
-  claim every period, _ in result.first_belts { is_flown(period, departures, kinds, peak_dates) }
+  claim every period, _ in result.first_belts { traffic.has(period) }
   claim every period: Period {
-    if is_flown(period, departures, kinds, peak_dates) and lists(schedules, period) {
+    if traffic.has(period) and lists(schedules, period) {
       result.first_belts.has(period) or fits_nowhere(result, period)
     }
   }
@@ -132,9 +116,9 @@ fn place_schedules(
   // A named belt is never lost to a flight that's listed later, or that named none.
   claim every i, schedule in schedules {
     every period: Period {
-      if names(:add(schedule), period.flight, period.utc_day)
-          and is_flown(period, departures, kinds, peak_dates)
-          and named_belt(hall, departures, period) is some(first) {
+      if is_listed_in(schedule, period)
+          and traffic.has(period)
+          and named_belt(hall, traffic.departures, period) is some(first) {
         is_honored(result, schedules[..i + 1], period, first)
       }
     }
@@ -149,9 +133,9 @@ fn place_schedules(
 
     invariant every i, earlier in schedules[..done] {
       every period: Period {
-        if names(:add(earlier), period.flight, period.utc_day)
-            and is_flown(period, departures, kinds, peak_dates)
-            and named_belt(hall, departures, period) is some(first) {
+        if is_listed_in(earlier, period)
+            and traffic.has(period)
+            and named_belt(hall, traffic.departures, period) is some(first) {
           is_honored(booked, schedules[..i + 1], period, first)
         }
       }
@@ -159,15 +143,14 @@ fn place_schedules(
 
     invariant every period: Period {
       (booked.first_belts.has(period) or any group in groups { group.has(period) })
-        == (is_flown(period, departures, kinds, peak_dates) and any it in schedules[..done] {
-          it.belt is not none and names(:add(it), period.flight, period.utc_day)
-        })
+        == (traffic.has(period)
+          and any it in schedules[..done] { it.belt is not none and is_listed_in(it, period) })
     }
 
     if schedule.belt is none { continue }
-    group = named_periods(departures, :add(schedule), kinds, peak_dates)
+    group = traffic.periods_on(schedule.flight, schedule.dates)
     spec before = booked
-    groups.push(book_named(edit booked, group, departures))
+    groups.push(book_named(edit booked, group, traffic.departures))
 
     // Only named belts have been given, so any departure that's in the way is on its own.
     prove every period, first in booked.first_belts {
@@ -176,7 +159,7 @@ fn place_schedules(
 
     // So the rule holds for this schedule.
     prove every period in group {
-      if named_belt(hall, departures, period) is some(first) {
+      if named_belt(hall, traffic.departures, period) is some(first) {
         is_honored(booked, schedules[..done + 1], period, first)
       }
     }
@@ -188,13 +171,13 @@ fn place_schedules(
   for done, schedule in schedules {
     invariant every period: Period {
       (booked.first_belts.has(period) or any group in groups { group.has(period) })
-        == (is_flown(period, departures, kinds, peak_dates) and any i, it in schedules {
-          (i < done or it.belt is not none) and names(:add(it), period.flight, period.utc_day)
+        == (traffic.has(period) and any i, it in schedules {
+          (i < done or it.belt is not none) and is_listed_in(it, period)
         })
     }
 
     if schedule.belt is none {
-      groups.push(named_periods(departures, :add(schedule), kinds, peak_dates))
+      groups.push(traffic.periods_on(schedule.flight, schedule.dates))
     }
   }
 
@@ -231,16 +214,13 @@ fn place_groups(edit booked: Bookings, groups: [List<Period>]) {
 fn apply(
   edit booked: Bookings,
   edit waiting: WaitingList,
-  edit departures: Flights,
+  edit traffic: Traffic,
   exception: Exception,
-  kinds: [Kind],
-  peak_dates: [Pattern],
 ) {
-  proved require has_distinct_names(kinds)
-  proved require is_settled(booked, waiting, departures, kinds, peak_dates)
+  proved require is_settled(booked, waiting, traffic)
 
   claim booked.hall == old booked.hall
-  claim is_settled(booked, waiting, departures, kinds, peak_dates)
+  claim is_settled(booked, waiting, traffic)
 
   // Only the departures that it names lose or change belts.
   claim every period, first in (old booked).first_belts {
@@ -249,11 +229,11 @@ fn apply(
     }
   }
 
-  before = named_periods(departures, exception, kinds, peak_dates)
-  departures.amend(exception)
-  after = named_periods(departures, exception, kinds, peak_dates)
+  before = traffic.periods_on(exception.flight(), exception.dates())
+  traffic.amend(exception)
+  after = traffic.periods_on(exception.flight(), exception.dates())
   gaps = waiting.withdraw(before, booked)
-  rebook(edit booked, before, after, departures)
+  rebook(edit booked, before, after, traffic.departures)
   spec rebooked = booked
   prove every period: Period {
     if waiting.has(period) {
@@ -261,7 +241,7 @@ fn apply(
     }
   }
 
-  waiting.fill(edit booked, gaps, departures)
+  waiting.fill(edit booked, gaps, traffic.departures)
   prove every period: Period, first: Size {
     if can_take(booked, period, first) { can_take(rebooked, period, first) }
   }
@@ -369,44 +349,6 @@ fn book_named(edit booked: Bookings, group: [Period], departures: Flights) -> Li
   }
 
   missed
-}
-
-// The periods of the departures that the exception names, in date order. A departure has none while
-// its kind is unlisted or it's outside the calendar, which a later exception may still mend.
-fn named_periods(
-  departures: Flights,
-  exception: Exception,
-  kinds: [Kind],
-  peak_dates: [Pattern],
-) -> List<Period> {
-  claim every period in result { names(exception, period.flight, period.utc_day) }
-  claim if has_distinct_names(kinds) {
-    every period: Period {
-      result.has(period)
-        == (names(exception, period.flight, period.utc_day)
-          and is_flown(period, departures, kinds, peak_dates))
-    }
-  }
-
-  (flight, dates) = (exception.flight(), exception.dates())
-  by_day = departures.by_name.get(flight) else return []
-  var periods = List<Period>()
-  for day, departure in by_day {
-    invariant if has_distinct_names(kinds) {
-      every period: Period {
-        periods.has(period)
-          == (not _rest.has(period.utc_day)
-            and names(exception, period.flight, period.utc_day)
-            and is_flown(period, departures, kinds, peak_dates))
-      }
-    }
-
-    if not dates.has(day) { continue }
-    kind = kinds.first_where(it => it.name == departure.kind) else continue
-    periods.push(belts.period_of(flight, day, departure, kind, peak_dates) else continue)
-  }
-
-  periods.sorted_by(period => period.utc_day)
 }
 
 // A first belt, and the places in a group of the periods that fit there, each taken alone.
