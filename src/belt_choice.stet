@@ -36,10 +36,14 @@ pub fn book_named(edit booked: Bookings, group: [Period], departures: Flights) -
   missed
 }
 
+pub spec fn is_in(groups: [List<Period>], period: Period) -> Bool {
+  any group in groups { group.has(period) }
+}
+
 pub fn place_groups(edit booked: Bookings, groups: [List<Period>]) {
   claim only_adds(old booked, booked)
   claim every period: Period {
-    if any group in groups { group.has(period) } {
+    if is_in(groups, period) {
       booked.first_belts.has(period) or fits_nowhere(booked, period)
     } else {
       booked.first_belts.has(period) == (old booked).first_belts.has(period)
@@ -48,7 +52,7 @@ pub fn place_groups(edit booked: Bookings, groups: [List<Period>]) {
 
   for done, next in groups {
     invariant every period: Period {
-      if any group in groups[..done] { group.has(period) } {
+      if is_in(groups[..done], period) {
         booked.first_belts.has(period) or fits_nowhere(booked, period)
       } else {
         booked.first_belts.has(period) == (old booked).first_belts.has(period)

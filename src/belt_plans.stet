@@ -2,7 +2,7 @@
 import ./belts { Period }
 import ./bookings { Bookings }
 import ./calendar { Day, Time }
-import ./flights { Departure, Flights, Name }
+import ./flights { Flights, Name }
 import ./halls { Hall, has_belt, has_distinct_belts }
 import ./repeats { Dated, Repeating, fold, is_compact, occurrences, times_listed }
 
@@ -107,19 +107,21 @@ pub fn belt_plan(periods: [Period], booked: Bookings) -> List<Repeating<BeltOpen
   fold_by_belt(rows, booked.hall)
 }
 
-// Whether the row is the period's, with a belt that's named for it and that isn't its first.
-pub spec fn is_missed(
-  row: BeltOpening,
-  day: Day,
-  period: Period,
-  departure: Departure?,
+// Whether the period's departure names this belt, and doesn't have it as its first.
+spec fn misses(booked: Bookings, departures: Flights, period: Period, belt: Name) -> Bool {
+  departures.departure(period.flight, period.utc_day)?.belt == belt
+    and if booked.first_belts.get(period) is some(first) { booked.hall.belts[first].name != belt }
+}
+
+// How many of the periods should give this row of "Not on the named belt".
+pub spec fn times_missed(
+  periods: [Period],
+  departures: Flights,
   booked: Bookings,
-) -> Bool {
-  shows(row, day, period)
-    and departure?.belt == row.belt
-    and if booked.first_belts.get(period) is some(first) {
-      booked.hall.belts[first].name != row.belt
-    }
+  day: Day,
+  row: BeltOpening,
+) -> Int {
+  periods.count(period => shows(row, day, period) and misses(booked, departures, period, row.belt))
 }
 
 // Lists the periods that didn't get their named belt as their first, each under that belt.
@@ -133,15 +135,7 @@ pub fn missed_belts(
   }
 
   claim every day: Day, row: BeltOpening {
-    occurrences(result, day, row) == periods.count(
-      period => is_missed(
-        row,
-        day,
-        period,
-        departures.departure(period.flight, period.utc_day),
-        booked,
-      )
-    )
+    occurrences(result, day, row) == times_missed(periods, departures, booked, day, row)
   }
 
   claim is_compact(result)
@@ -149,9 +143,7 @@ pub fn missed_belts(
   var rows = List<Dated<BeltOpening>>()
   for done, period in periods {
     invariant every day: Day, row: BeltOpening {
-      times_listed(rows, day, row) == periods[..done].count(
-        it => is_missed(row, day, it, departures.departure(it.flight, it.utc_day), booked)
-      )
+      times_listed(rows, day, row) == times_missed(periods[..done], departures, booked, day, row)
     }
 
     named = departures.departure(period.flight, period.utc_day)?.belt else continue

@@ -185,17 +185,6 @@ pub fn Flights.new(schedules: [Schedule], exceptions: [Exception]) -> Flights {
     }
   }
 
-  // No schedule's belt is lost to another schedule of its flight.
-  claim if succeeds {
-    every schedule in schedules {
-      every day: Day {
-        if schedule.dates.has(day) {
-          scheduled(schedules, schedule.flight, day)?.belt == schedule.belt
-        }
-      }
-    }
-  }
-
   // A canceled departure stays canceled, unless a later exception adds it again.
   claim if succeeds {
     every flight: Name, day: Day {
@@ -215,11 +204,6 @@ pub fn Flights.new(schedules: [Schedule], exceptions: [Exception]) -> Flights {
     }
 
     invariant every i in 0..done { is_accepted(schedules[..i], [], :add(schedules[i])) }
-    invariant every earlier in schedules[..done] {
-      every day: Day {
-        if earlier.dates.has(day) { flights.departure(earlier.flight, day)?.belt == earlier.belt }
-      }
-    }
 
     flights.check_is_new(schedule)
     flights.add(schedule)

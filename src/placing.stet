@@ -3,9 +3,9 @@ import ./belts { Kind, Period, has_distinct_names, is_period_of }
 import ./bookings { Bookings, fits_nowhere }
 import ./calendar { Pattern }
 import ./flights { Exception, Flights, Schedule, amended }
-import ./halls { Hall, has_named_belts }
+import ./halls { Hall }
 import ./placing_exceptions { is_settled, place_exception }
-import ./placing_schedules { lists, place_schedules }
+import ./placing_schedules { is_listed, place_schedules }
 import ./traffic { Traffic }
 import ./waiting_lists { WaitingList }
 
@@ -21,8 +21,7 @@ pub fn place(
   kinds: [Kind],
   peak_dates: [Pattern],
 ) -> Bookings {
-  proved require has_named_belts(hall, schedules, exceptions), has_distinct_names(kinds)
-  proved require flights.is_consistent(schedules, exceptions)
+  proved require has_distinct_names(kinds)
 
   claim result.hall == hall
   claim every period: Period {
@@ -40,9 +39,7 @@ pub fn place(
   for done, schedule in schedules {
     invariant every period: Period {
       waiting.has(period)
-        == (traffic.has(period)
-          and not booked.first_belts.has(period)
-          and lists(schedules[..done], period))
+        == (is_listed(period, schedules[..done], traffic) and not booked.first_belts.has(period))
     }
 
     waiting.add(traffic.periods_on(schedule.flight, schedule.dates), booked)

@@ -4,7 +4,7 @@ must only panic explicitly
 part timetable_rules
 
 import json { Json }
-import ./belt_plans { BeltOpening, belt_plan, has_no_double_booking, is_missed, lists_bookings }
+import ./belt_plans { BeltOpening, belt_plan, has_no_double_booking, lists_bookings, times_missed }
 import ./belts { Kind, Opening, Period }
 import ./bookings { Bookings, fits_nowhere }
 import ./calendar { Day, Pattern, all_days, date }
@@ -66,12 +66,13 @@ pub fn plan(season: Season) -> Timetable {
 
   claim if succeeds {
     if season.hall is some(hall) {
-      any periods: List<Period>, booked: Bookings {
+      any departures: Flights, periods: List<Period>, booked: Bookings {
         booked.hall == hall
+          and departures.come_from(season.schedules, season.exceptions)
           and has_one_period_per_departure(season, periods)
           and lists_belts(result, periods, booked)
           and leaves_out_none_that_fits(periods, booked)
-          and lists_missed_belts(result, season, periods, booked)
+          and lists_missed_belts(result, periods, departures, booked)
       }
     } else {
       result.belt_plan is none and result.unplaced is none and result.missed_belts is none
@@ -137,8 +138,7 @@ pub fn plan(season: Season) -> Timetable {
 
     missed = belt_plans.missed_belts(periods, departures, booked)
     if not missed.is_empty() { timetable.missed_belts = missed }
-    proof missed_belts_are_the_seasons(season, departures, periods, booked)
-    prove lists_missed_belts(timetable, season, periods, booked)
+    prove lists_missed_belts(timetable, periods, departures, booked)
   }
 
   timetable

@@ -117,49 +117,13 @@ spec fn leaves_out_none_that_fits(periods: [Period], booked: Bookings) -> Bool {
 // Nothing else is listed.
 spec fn lists_missed_belts(
   timetable: Timetable,
-  season: Season,
   periods: [Period],
+  departures: Flights,
   booked: Bookings,
 ) -> Bool {
   every day: Day, row: BeltOpening {
     listed = if timetable.missed_belts is some(missed) { occurrences(missed, day, row) } else { 0 }
-    listed
-      == periods.count(period => is_missed(row, day, period, departure_of(season, period), booked))
-  }
-}
-
-proof fn missed_belts_are_the_seasons(
-  season: Season,
-  departures: Flights,
-  periods: [Period],
-  booked: Bookings,
-) {
-  require every flight: Name, day: Day {
-    departures.departure(flight, day) == amended(season.schedules, season.exceptions, flight, day)
-  }
-
-  claim every day: Day, row: BeltOpening {
-    periods.count(
-      period => is_missed(
-        row,
-        day,
-        period,
-        departures.departure(period.flight, period.utc_day),
-        booked,
-      )
-    ) == periods.count(period => is_missed(row, day, period, departure_of(season, period), booked))
-  } by {
-    count_same(
-      periods,
-      period => is_missed(
-        row,
-        day,
-        period,
-        departures.departure(period.flight, period.utc_day),
-        booked,
-      ),
-      period => is_missed(row, day, period, departure_of(season, period), booked),
-    )
+    listed == times_missed(periods, departures, booked, day, row)
   }
 }
 
