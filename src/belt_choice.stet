@@ -1,6 +1,6 @@
 // Chooses belts for a group of periods, which are those of one schedule or one exception.
 import ./belts { Period }
-import ./bookings { Bookings, can_take, fits_nowhere, only_adds }
+import ./bookings { Bookings, can_take, is_settled, only_adds }
 import ./flights { Flights }
 import ./halls { ClearMinutes, named_belt }
 import ./timelines { Timeline, span_of }
@@ -44,7 +44,7 @@ pub fn place_groups(edit booked: Bookings, groups: [List<Period>]) {
   claim only_adds(old booked, booked)
   claim every period: Period {
     if is_in(groups, period) {
-      booked.first_belts.has(period) or fits_nowhere(booked, period)
+      is_settled(booked, period)
     } else {
       booked.first_belts.has(period) == (old booked).first_belts.has(period)
     }
@@ -53,7 +53,7 @@ pub fn place_groups(edit booked: Bookings, groups: [List<Period>]) {
   for done, next in groups {
     invariant every period: Period {
       if is_in(groups[..done], period) {
-        booked.first_belts.has(period) or fits_nowhere(booked, period)
+        is_settled(booked, period)
       } else {
         booked.first_belts.has(period) == (old booked).first_belts.has(period)
       }
@@ -77,9 +77,7 @@ pub fn place_group(edit booked: Bookings, group: [Period]) {
   }
 
   // A period is only left without belts if it fits nowhere.
-  claim every period in group {
-    booked.first_belts.has(period) or fits_nowhere(booked, period)
-  }
+  claim every period in group { is_settled(booked, period) }
 
   var is_placed = List.filled(group.size, false)
   var candidates = List.filled_by(booked.hall.belts.size, first => Candidate {

@@ -60,6 +60,11 @@ pub spec fn fits_nowhere(booked: Bookings, period: Period) -> Bool {
   every first: Size { not can_take(booked, period, first) }
 }
 
+// Whether there's no point in trying to place the period, as it has belts or fits nowhere.
+pub spec fn is_settled(booked: Bookings, period: Period) -> Bool {
+  booked.first_belts.has(period) or fits_nowhere(booked, period)
+}
+
 // Whether every period that had belts still has the same ones.
 pub spec fn only_adds(before: Bookings, after: Bookings) -> Bool {
   after.hall == before.hall

@@ -1,10 +1,10 @@
 // Decides which belts each departure gets.
 import ./belts { Kind, Period, has_distinct_names, is_period_of }
-import ./bookings { Bookings, fits_nowhere }
+import ./bookings { Bookings, is_settled }
 import ./calendar { Pattern }
 import ./flights { Exception, Flights, Schedule, amended }
 import ./halls { Hall }
-import ./placing_exceptions { is_settled, place_exception }
+import ./placing_exceptions { is_accounted_for, place_exception }
 import ./placing_schedules { is_listed, place_schedules }
 import ./traffic { Traffic }
 import ./waiting_lists { WaitingList }
@@ -27,7 +27,7 @@ pub fn place(
   claim every period: Period {
     departure = amended(schedules, exceptions, period.flight, period.utc_day)
     if is_period_of(period, departure, kinds, peak_dates) {
-      result.first_belts.has(period) or fits_nowhere(result, period)
+      is_settled(result, period)
     } else {
       not result.first_belts.has(period)
     }
@@ -48,7 +48,7 @@ pub fn place(
   for done, exception in exceptions {
     invariant traffic.departures.come_from(schedules, exceptions[..done])
     invariant traffic.kinds == kinds and traffic.peak_dates == peak_dates
-    invariant is_settled(booked, waiting, traffic)
+    invariant is_accounted_for(booked, waiting, traffic)
 
     place_exception(edit booked, edit waiting, edit traffic, exception)
   }

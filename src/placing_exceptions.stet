@@ -1,7 +1,7 @@
 // The steps by which one exception changes the bookings.
 import ./belt_choice { book_named, place_group }
 import ./belts { Period }
-import ./bookings { Bookings, can_take, clash, fits_nowhere, has_belts_for }
+import ./bookings { Bookings, can_take, clash, fits_nowhere, is_settled, has_belts_for }
 import ./calendar { Day }
 import ./flights { Exception, Flights, names }
 import ./halls { named_belt }
@@ -10,7 +10,7 @@ import ./waiting_lists { WaitingList }
 
 // Each departure's period has belts, or else fits nowhere and is waiting. No other period does
 // either.
-pub spec fn is_settled(booked: Bookings, waiting: WaitingList, traffic: Traffic) -> Bool {
+pub spec fn is_accounted_for(booked: Bookings, waiting: WaitingList, traffic: Traffic) -> Bool {
   every period: Period {
     traffic.has(period) == (booked.first_belts.has(period) or waiting.has(period))
       and if waiting.has(period) {
@@ -28,10 +28,10 @@ pub fn place_exception(
   edit traffic: Traffic,
   exception: Exception,
 ) {
-  proved require is_settled(booked, waiting, traffic)
+  proved require is_accounted_for(booked, waiting, traffic)
 
   claim booked.hall == old booked.hall
-  claim is_settled(booked, waiting, traffic)
+  claim is_accounted_for(booked, waiting, traffic)
 
   // Only the departures that it names lose or change belts.
   claim every period, first in (old booked).first_belts {
@@ -57,9 +57,7 @@ pub fn place_exception(
     if can_take(booked, period, first) { can_take(rebooked, period, first) }
   }
 
-  prove every period in after {
-    booked.first_belts.has(period) or fits_nowhere(booked, period)
-  }
+  prove every period in after { is_settled(booked, period) }
 
   waiting.add(after, booked)
 }
@@ -75,9 +73,7 @@ fn rebook(edit booked: Bookings, before: [Period], after: [Period], departures: 
     }
   }
 
-  claim every period in after {
-    booked.first_belts.has(period) or fits_nowhere(booked, period)
-  }
+  claim every period in after { is_settled(booked, period) }
 
   // Once it's freed, a departure only misses its named belt if that doesn't suit, or if another is
   // in the way that was already there or that got its own named belt.

@@ -1,7 +1,7 @@
 // The order in which the schedules get their belts, before any exception.
 import ./belt_choice { book_named, is_in, place_groups }
 import ./belts { Period }
-import ./bookings { Bookings, clash, fits_nowhere, has_belts_for }
+import ./bookings { Bookings, clash, is_settled, has_belts_for }
 import ./flights { Schedule }
 import ./halls { Hall, named_belt }
 import ./traffic { Traffic }
@@ -12,9 +12,7 @@ pub fn place_schedules(hall: Hall, schedules: [Schedule], traffic: Traffic) -> B
   claim result.hall == hall
   claim every period, _ in result.first_belts { traffic.has(period) }
   claim every period: Period {
-    if is_listed(period, schedules, traffic) {
-      result.first_belts.has(period) or fits_nowhere(result, period)
-    }
+    if is_listed(period, schedules, traffic) { is_settled(result, period) }
   }
 
   // A named belt is never lost to a flight that's listed later, or that named none.

@@ -6,7 +6,7 @@ part timetable_rules
 import json { Json }
 import ./belt_plans { BeltOpening, belt_plan, has_no_double_booking, lists_bookings, times_missed }
 import ./belts { Kind, Opening, Period }
-import ./bookings { Bookings, fits_nowhere }
+import ./bookings { Bookings, is_settled }
 import ./calendar { Day, Pattern, all_days, date }
 import ./flights { Departure, Exception, Flights, Name, Schedule, amended }
 import ./halls { Hall }

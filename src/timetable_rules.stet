@@ -108,9 +108,8 @@ spec fn lists_belts(timetable: Timetable, periods: [Period], booked: Bookings) -
 // No belt is held for a departure that doesn't fly, and none stands empty while a departure that
 // could use it has no belt.
 spec fn leaves_out_none_that_fits(periods: [Period], booked: Bookings) -> Bool {
-  (every period, _ in booked.first_belts { periods.has(period) }) and every period in periods {
-    booked.first_belts.has(period) or fits_nowhere(booked, period)
-  }
+  (every period, _ in booked.first_belts { periods.has(period) })
+    and every period in periods { is_settled(booked, period) }
 }
 
 // Each departure with a named belt has it as its first belt, or else is listed once with it.

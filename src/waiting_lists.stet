@@ -1,6 +1,6 @@
 // The departures that have no belt, which are tried again whenever an exception frees one.
 import ./belts { Period }
-import ./bookings { Bookings, can_take, fits_nowhere, only_adds }
+import ./bookings { Bookings, can_take, fits_nowhere, is_settled, only_adds }
 import ./calendar { Offset, minutes_per_day }
 import ./flights { Flights }
 import ./halls { ClearMinutes, named_belt }
@@ -197,9 +197,7 @@ fn place_in_gaps(
     booked.first_belts.has(period) == ((old booked).first_belts.has(period) or result.has(period))
   }
 
-  claim every period in periods {
-    booked.first_belts.has(period) or fits_nowhere(booked, period)
-  }
+  claim every period in periods { is_settled(booked, period) }
 
   var placed = List<Period>()
   for done, period in periods {
@@ -208,9 +206,7 @@ fn place_in_gaps(
       if can_take(booked, other, first) { can_take(old booked, other, first) }
     }
 
-    invariant every tried in periods[..done] {
-      booked.first_belts.has(tried) or fits_nowhere(booked, tried)
-    }
+    invariant every tried in periods[..done] { is_settled(booked, tried) }
 
     if gaps.any(gap => fits_in(booked, period, gap))
         and place_alone(edit booked, period, departures) {
@@ -250,7 +246,7 @@ fn place_alone(edit booked: Bookings, period: Period, departures: Flights) -> Bo
       == ((old booked).first_belts.has(other) or (result and other == period))
   }
 
-  claim booked.first_belts.has(period) or fits_nowhere(booked, period)
+  claim is_settled(booked, period)
 
   if named_belt(booked.hall, departures, period) is some(first) and booked.book(period, first) {
     return true
