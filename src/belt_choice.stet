@@ -1,6 +1,6 @@
 // Chooses belts for a group of periods, which are those of one schedule or one exception.
 import ./belts { Period }
-import ./bookings { Bookings, can_take, is_settled, only_adds }
+import ./bookings { Bookings, can_take, is_settled, only_adds, only_adds_from }
 import ./flights { Flights }
 import ./halls { ClearMinutes, named_belt }
 import ./timelines { Timeline, span_of }
@@ -69,14 +69,7 @@ data Candidate { first: Size, fitting: List<Size> }
 // Gives as much of the group as it can to one first belt, and then does the same with the rest.
 // Belts only fill up meanwhile, so a period that doesn't fit somewhere is never tried there again.
 pub fn place_group(edit booked: Bookings, group: [Period]) {
-  claim booked.hall == old booked.hall
-  claim every period: Period {
-    if not group.has(period) or (old booked).first_belts.has(period) {
-      booked.first_belts.get(period) == (old booked).first_belts.get(period)
-    }
-  }
-
-  // A period is only left without belts if it fits nowhere.
+  claim only_adds_from(old booked, booked, group)
   claim every period in group { is_settled(booked, period) }
 
   var is_placed = List.filled(group.size, false)

@@ -71,6 +71,12 @@ pub spec fn only_adds(before: Bookings, after: Bookings) -> Bool {
     and every period, first in before.first_belts { after.first_belts.get(period) == first }
 }
 
+// Whether the only difference is that some of the group's periods have gained belts.
+pub spec fn only_adds_from(before: Bookings, after: Bookings, group: [Period]) -> Bool {
+  only_adds(before, after)
+    and every period, _ in after.first_belts { before.first_belts.has(period) or group.has(period) }
+}
+
 pub fn Bookings.new(hall: Hall) -> Bookings {
   claim result.hall == hall and result.first_belts.is_empty()
 

@@ -4,7 +4,7 @@ import ./bookings { Bookings, is_settled }
 import ./calendar { Pattern }
 import ./flights { Exception, Flights, Schedule, amended }
 import ./halls { Hall }
-import ./placing_exceptions { is_accounted_for, place_exception }
+import ./placing_exceptions { place_exception }
 import ./placing_schedules { is_listed, place_schedules }
 import ./traffic { Traffic }
 import ./waiting_lists { WaitingList }
@@ -48,7 +48,7 @@ pub fn place(
   for done, exception in exceptions {
     invariant traffic.departures.come_from(schedules, exceptions[..done])
     invariant traffic.kinds == kinds and traffic.peak_dates == peak_dates
-    invariant is_accounted_for(booked, waiting, traffic)
+    invariant waiting.is_up_to_date(booked, traffic)
 
     place_exception(edit booked, edit waiting, edit traffic, exception)
   }

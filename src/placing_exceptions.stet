@@ -1,128 +1,123 @@
 // The steps by which one exception changes the bookings.
 import ./belt_choice { book_named, place_group }
 import ./belts { Period }
-import ./bookings { Bookings, can_take, clash, fits_nowhere, is_settled, has_belts_for }
-import ./calendar { Day }
+import ./bookings { Bookings, clash, has_belts_for, is_settled, only_adds_from }
 import ./flights { Exception, Flights, names }
 import ./halls { named_belt }
 import ./traffic { Traffic }
-import ./waiting_lists { WaitingList }
+import ./waiting_lists { Gap, WaitingList, gap_of }
 
-// Each departure's period has belts, or else fits nowhere and is waiting. No other period does
-// either.
-pub spec fn is_accounted_for(booked: Bookings, waiting: WaitingList, traffic: Traffic) -> Bool {
-  every period: Period {
-    traffic.has(period) == (booked.first_belts.has(period) or waiting.has(period))
-      and if waiting.has(period) {
-        not booked.first_belts.has(period) and fits_nowhere(booked, period)
-      }
-  }
-}
-
-// Frees the belts of the departures that the exception names, and places what it makes of them. An
-// addition has nothing to free, and a cancellation leaves nothing to place. The departures that are
-// waiting then get what's left.
+// Takes out the departures that the exception applies to, and places what it makes of them. An
+// addition has nothing to take out, and a cancellation leaves nothing to place.
 pub fn place_exception(
   edit booked: Bookings,
   edit waiting: WaitingList,
   edit traffic: Traffic,
   exception: Exception,
 ) {
-  proved require is_accounted_for(booked, waiting, traffic)
+  proved require waiting.is_up_to_date(booked, traffic)
 
   claim booked.hall == old booked.hall
-  claim is_accounted_for(booked, waiting, traffic)
+  claim waiting.is_up_to_date(booked, traffic)
 
-  // Only the departures that it names lose or change belts.
+  // No other departure loses or changes belts.
   claim every period, first in (old booked).first_belts {
     if not names(exception, period.flight, period.utc_day) {
       booked.first_belts.get(period) == first
     }
   }
 
-  before = traffic.periods_on(exception.flight(), exception.dates())
+  (flight, dates) = (exception.flight(), exception.dates())
+  gaps = release(edit booked, edit waiting, traffic.periods_on(flight, dates))
   traffic.amend(exception)
-  after = traffic.periods_on(exception.flight(), exception.dates())
-  gaps = waiting.withdraw(before, booked)
-  rebook(edit booked, before, after, traffic.departures)
-  spec rebooked = booked
-  prove every period: Period {
-    if waiting.has(period) {
-      not names(exception, period.flight, period.utc_day) and not after.has(period)
-    }
-  }
+  group = traffic.periods_on(flight, dates)
+  rebook(edit booked, group, gaps, traffic.departures)
 
+  // Those that were waiting get what the exception's own departures have left of the gaps. Any of
+  // its own that found no belt would find none now, so they join the list afterward.
   waiting.fill(edit booked, gaps, traffic.departures)
-  prove every period: Period, first: Size {
-    if can_take(booked, period, first) { can_take(rebooked, period, first) }
-  }
-
-  prove every period in after { is_settled(booked, period) }
-
-  waiting.add(after, booked)
+  waiting.add(group, booked)
 }
 
-// Both lists are of one flight. A departure takes its named belt if it fits there, or else keeps
-// its own if it still fits there.
-fn rebook(edit booked: Bookings, before: [Period], after: [Period], departures: Flights) {
-  claim booked.hall == old booked.hall
+// Takes each period off its belts, or else off the waiting list, and returns the gaps that are
+// left.
+fn release(edit booked: Bookings, edit waiting: WaitingList, group: [Period]) -> List<Gap> {
+  proved require every period, _ in booked.first_belts { not waiting.has(period) }
+
+  claim is_released(old booked, booked, group, result)
   claim every period: Period {
-    if not after.has(period) {
-      booked.first_belts.get(period)
-        == if before.has(period) { none } else { (old booked).first_belts.get(period) }
+    waiting.has(period) == ((old waiting).has(period) and not group.has(period))
+  }
+
+  var gaps = List<Gap>()
+  for done, period in group {
+    invariant is_released(old booked, booked, group[..done], gaps)
+    invariant every other: Period {
+      waiting.has(other) == ((old waiting).has(other) and not group[..done].has(other))
+    }
+
+    match booked.free(period) {
+      some(first) => gaps.push(gap_of(period, first))
+      none => waiting.remove(period)
     }
   }
 
-  claim every period in after { is_settled(booked, period) }
+  gaps
+}
 
-  // Once it's freed, a departure only misses its named belt if that doesn't suit, or if another is
-  // in the way that was already there or that got its own named belt.
-  claim every period in after {
+// Whether just the group's periods have lost their belts, and each has left its gap.
+spec fn is_released(before: Bookings, after: Bookings, group: [Period], gaps: [Gap]) -> Bool {
+  after.hall == before.hall and every period: Period {
+    had = before.first_belts.get(period)
+    if group.has(period) {
+      not after.first_belts.has(period)
+        and if had is some(first) { gaps.has(gap_of(period, first)) }
+    } else {
+      after.first_belts.get(period) == had
+    }
+  }
+}
+
+// A departure takes its named belt if it fits there, or else its former one. The rest are placed
+// together.
+fn rebook(edit booked: Bookings, group: [Period], gaps: [Gap], departures: Flights) {
+  claim only_adds_from(old booked, booked, group)
+  claim every period in group { is_settled(booked, period) }
+
+  // A departure only misses its named belt if that doesn't suit, or if another is in the way that
+  // was already there or that got its own named belt.
+  claim every period in group {
     if named_belt(booked.hall, departures, period) is some(first)
-        and (before.has(period) or not (old booked).first_belts.has(period)) {
+        and not (old booked).first_belts.has(period) {
       booked.first_belts.get(period) == first
         or not has_belts_for(booked.hall, period, first)
         or any other, at in booked.first_belts {
           other != period
             and clash(booked.hall, period, first, other, at)
             and (named_belt(booked.hall, departures, other) == at
-              or (not before.has(other) and (old booked).first_belts.get(other) == at))
+              or (old booked).first_belts.get(other) == at)
         }
     }
   }
 
-  var former = Map<Day, Size>()
-  for done, period in before {
-    invariant every other: Period {
-      booked.first_belts.get(other)
-        == if before[..done].has(other) { none } else { (old booked).first_belts.get(other) }
-    }
+  missed = book_named(edit booked, group, departures)
+  others = book_former(edit booked, missed, gaps)
+  place_group(edit booked, others)
+}
 
-    if booked.free(period) is some(first) { former[period.utc_day] = first }
-  }
+// Gives each period the first belt that its departure gave up, if it fits there, and returns the
+// others. The periods and the gaps are all of one flight.
+fn book_former(edit booked: Bookings, group: [Period], gaps: [Gap]) -> List<Period> {
+  claim only_adds_from(old booked, booked, group)
+  claim every period in result { group.has(period) }
+  claim every period in group { booked.first_belts.has(period) or result.has(period) }
 
-  missed = book_named(edit booked, after, departures)
-  spec named = booked
-  prove every other, at in named.first_belts {
-    named_belt(named.hall, departures, other) == at
-      or (not before.has(other) and (old booked).first_belts.get(other) == at)
-  }
-
+  former = Map.of(gaps, gap => (gap.utc_day, gap.first))
   var others = List<Period>()
-  for done, period in missed {
-    invariant every tried in missed[..done] { booked.first_belts.has(tried) or others.has(tried) }
-    invariant every held, first in named.first_belts { booked.first_belts.get(held) == first }
-    invariant every other in others { after.has(other) }
-    invariant every other: Period {
-      if not after.has(other) {
-        booked.first_belts.get(other) == named.first_belts.get(other)
-      }
-    }
-
+  for period in group {
     if former.get(period.utc_day) is some(first) and booked.book(period, first) { continue }
     others.push(period)
   }
 
-  place_group(edit booked, others)
-  prove every held, first in named.first_belts { booked.first_belts.get(held) == first }
+  others
 }

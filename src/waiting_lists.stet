@@ -1,13 +1,18 @@
 // The departures that have no belt, which are tried again whenever an exception frees one.
 import ./belts { Period }
 import ./bookings { Bookings, can_take, fits_nowhere, is_settled, only_adds }
-import ./calendar { Offset, minutes_per_day }
+import ./calendar { Day, Offset, minutes_per_day }
 import ./flights { Flights }
 import ./halls { ClearMinutes, named_belt }
 import ./timelines { Span, are_apart, span_of }
+import ./traffic { Traffic }
 
-// The belts `first..end`, which a departure has given up, and when it had them.
-pub data Gap { span: Span, first: Size, end: Size }
+// The belts `first..end`, which the departure of `utc_day` has given up, and when it had them.
+pub data Gap { utc_day: Day, span: Span, first: Size, end: Size }
+
+pub fn gap_of(period: Period, first: Size) -> Gap {
+  Gap { utc_day: period.utc_day, span: span_of(period), first, end: first + period.belts }
+}
 
 // Whether the period would need some of the gap, if its first belt were the one at `first`.
 pub spec fn needs(period: Period, first: Int, gap: Gap, clear_minutes: Int) -> Bool {
@@ -16,6 +21,9 @@ pub spec fn needs(period: Period, first: Int, gap: Gap, clear_minutes: Int) -> B
 }
 
 // Periods are kept by the day on which they open, each day's in the order in which they're tried.
+// `longest_minutes` is at least as long as any of them, so it says how far before a gap one may
+// open and still reach it. It never shrinks, since too much only means looking at a day or two
+// more.
 pub type WaitingList { by_day: Map<Int, List<Period>> = Map(), longest_minutes: Offset = 0 }
   claim every day, periods in @by_day {
     every period in periods {
@@ -25,6 +33,17 @@ pub type WaitingList { by_day: Map<Int, List<Period>> = Map(), longest_minutes: 
 
 pub spec fn WaitingList.has(self, period: Period) -> Bool {
   @by_day.get(day_of(period.opens)) is some(periods) and periods.has(period)
+}
+
+// Whether each of the traffic's periods has belts, or else fits nowhere and is on the list. No
+// other period does either.
+pub spec fn WaitingList.is_up_to_date(self, booked: Bookings, traffic: Traffic) -> Bool {
+  every period: Period {
+    traffic.has(period) == (booked.first_belts.has(period) or @has(period))
+      and if @has(period) {
+        not booked.first_belts.has(period) and fits_nowhere(booked, period)
+      }
+  }
 }
 
 pub fn WaitingList.new() -> WaitingList { WaitingList {} }
@@ -55,33 +74,7 @@ fn WaitingList.insert(edit self, period: Period) {
   periods.insert(periods.partition_point(it => is_tried_before(it, period)), period)
 }
 
-// Takes the group off the list, and returns the gaps that those of it with belts will leave.
-pub fn WaitingList.withdraw(edit self, group: [Period], booked: Bookings) -> List<Gap> {
-  claim every period: Period {
-    @has(period)
-      == ((old self).has(period) and (not group.has(period) or booked.first_belts.has(period)))
-  }
-
-  claim every period in group {
-    if booked.first_belts.get(period) is some(first) {
-      any gap in result {
-        gap.span == span_of(period) and gap.first == first and gap.end == first + period.belts
-      }
-    }
-  }
-
-  var gaps = List<Gap>()
-  for period in group {
-    match booked.first_belts.get(period) {
-      some(first) => gaps.push(Gap { span: span_of(period), first, end: first + period.belts })
-      none => @remove(period)
-    }
-  }
-
-  gaps
-}
-
-fn WaitingList.remove(edit self, period: Period) {
+pub fn WaitingList.remove(edit self, period: Period) {
   claim every other: Period { @has(other) == (other != period and (old self).has(other)) }
 
   edit periods = @by_day.get(day_of(period.opens)) else return
