@@ -5,7 +5,7 @@ import ./calendar { Pattern }
 import ./flights { Exception, Flights, Schedule, amended }
 import ./halls { Hall }
 import ./placing_exceptions { place_exception }
-import ./placing_schedules { is_listed, place_schedules }
+import ./placing_schedules { place_schedules }
 import ./traffic { Traffic }
 import ./waiting_lists { WaitingList }
 
@@ -34,17 +34,8 @@ pub fn place(
   }
 
   var traffic = Traffic(Flights.as_scheduled(schedules), kinds, peak_dates)
-  var booked = place_schedules(hall, schedules, traffic)
-  var waiting = WaitingList()
-  for done, schedule in schedules {
-    invariant every period: Period {
-      waiting.has(period)
-        == (is_listed(period, schedules[..done], traffic) and not booked.first_belts.has(period))
-    }
-
-    waiting.add(traffic.periods_on(schedule.flight, schedule.dates), booked)
-  }
-
+  var booked = Bookings(hall), waiting = WaitingList()
+  place_schedules(edit booked, edit waiting, traffic, schedules)
   for done, exception in exceptions {
     invariant traffic.departures.come_from(schedules, exceptions[..done])
     invariant traffic.kinds == kinds and traffic.peak_dates == peak_dates

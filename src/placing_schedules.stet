@@ -3,27 +3,43 @@ import ./belt_choice { book_named, is_in, place_groups }
 import ./belts { Period }
 import ./bookings { Bookings, clash, is_settled, has_belts_for }
 import ./flights { Schedule }
-import ./halls { Hall, named_belt }
+import ./halls { named_belt }
 import ./traffic { Traffic }
+import ./waiting_lists { WaitingList }
 
 // Every schedule tries its named belt before any other belt is chosen, so that a departure which
 // doesn't fit on its own can't take one that's named for a later flight.
-pub fn place_schedules(hall: Hall, schedules: [Schedule], traffic: Traffic) -> Bookings {
-  claim result.hall == hall
-  claim every period, _ in result.first_belts { traffic.has(period) }
-  claim every period: Period {
-    if is_listed(period, schedules, traffic) { is_settled(result, period) }
+pub fn place_schedules(
+  edit booked: Bookings,
+  edit waiting: WaitingList,
+  traffic: Traffic,
+  schedules: [Schedule],
+) {
+  proved require every period: Period {
+    not booked.first_belts.has(period) and not waiting.has(period)
   }
+
+  proved require every period: Period {
+    traffic.has(period) == is_listed(period, schedules, traffic)
+  }
+
+  claim booked.hall == old booked.hall
+  claim waiting.is_up_to_date(booked, traffic)
 
   // A named belt is never lost to a flight that's listed later, or that named none.
   claim every count in 0..=schedules.size {
-    honors_named_belts(result, schedules[..count], traffic)
+    honors_named_belts(booked, schedules[..count], traffic)
   }
 
-  var booked = Bookings(hall)
   groups = book_named_belts(edit booked, schedules, traffic)
   place_groups(edit booked, groups)
-  booked
+  for done, group in groups {
+    invariant every period: Period {
+      waiting.has(period) == (is_in(groups[..done], period) and not booked.first_belts.has(period))
+    }
+
+    waiting.add(group, booked)
+  }
 }
 
 // Returns the periods that are left of each schedule. Those of the schedules that name a belt come
@@ -33,7 +49,7 @@ fn book_named_belts(
   schedules: [Schedule],
   traffic: Traffic,
 ) -> List<List<Period>> {
-  proved require booked.first_belts.is_empty()
+  proved require every period: Period { not booked.first_belts.has(period) }
 
   claim booked.hall == old booked.hall
   claim every count in 0..=schedules.size {
