@@ -84,21 +84,17 @@ pub spec fn has_named_belts(hall: Hall?, schedules: [Schedule], exceptions: [Exc
     }
 }
 
-pub proof fn named_belt_is_in_hall(
-  hall: Hall,
-  schedules: [Schedule],
-  exceptions: [Exception],
-  flight: Name,
-  day: Day,
-) {
+pub proof fn named_belts_are_in_hall(hall: Hall, schedules: [Schedule], exceptions: [Exception]) {
   require has_named_belts(hall, schedules, exceptions)
 
-  claim if amended(schedules, exceptions, flight, day)?.belt is some(name) { has_belt(hall, name) }
+  claim every flight: Name, day: Day {
+    if amended(schedules, exceptions, flight, day)?.belt is some(name) { has_belt(hall, name) }
+  }
 
   if not exceptions.is_empty() {
-    named_belt_is_in_hall(hall, schedules, exceptions[..exceptions.size - 1], flight, day)
+    named_belts_are_in_hall(hall, schedules, exceptions[..exceptions.size - 1])
   } else if not schedules.is_empty() {
-    named_belt_is_in_hall(hall, schedules[..schedules.size - 1], exceptions, flight, day)
+    named_belts_are_in_hall(hall, schedules[..schedules.size - 1], exceptions)
   }
 }
 

@@ -4,7 +4,7 @@ must only panic explicitly
 part timetable_rules
 
 import json { Json }
-import ./belt_plans { BeltOpening, belt_plan, has_no_double_booking, lists_bookings, times_missed }
+import ./belt_plans { BeltOpening, has_no_double_booking, lists_bookings, times_missed }
 import ./belts { Kind, Opening, Period }
 import ./bookings { Bookings, is_settled }
 import ./calendar { Day, Pattern, all_days, date }
@@ -13,7 +13,9 @@ import ./halls { Hall }
 import ./peaks { ShiftPeak, is_peak, peak_of }
 import ./placing
 import ./repeats { Repeating, fold, is_compact, occurrences, times_listed }
-import ./shifts { Piece, Roster, Shift, belts_needed, covers, is_on_duty, is_piece_of, times_cut }
+import ./shifts {
+  Load, Piece, Roster, Shift, belts_needed, covers, is_on_duty, is_piece_of, times_cut,
+}
 
 // The schedules and exceptions are the airlines', in UTC. The rest is the planner's, in local time.
 pub data Season is Json {
@@ -31,11 +33,11 @@ pub data Timetable is Json {
   pieces: List<Repeating<Piece>>,     // Cut at shifts, by start of shift, flight and date.
   peaks: List<ShiftPeak>,             // One for each shift, in the season's order.
 
-  // A season with no hall has neither of these.
+  // A season with no hall has none of these.
   belt_plan: List<Repeating<BeltOpening>>? = none,  // By belt, opening time, flight and date.
-  unplaced: List<Repeating<Opening>>? = none,  // The periods that have no belt, ordered as above.
+  unplaced: List<Repeating<Opening>>? = none,       // Those with no belt, ordered like `periods`.
 
-  // The periods whose named belt isn't their first, each with the named one, and ordered as in
+  // The periods whose named belt isn't their first, each with the named one, and ordered like
   // `belt_plan`. It's none, and never empty, if there are no such periods.
   missed_belts: List<Repeating<BeltOpening>>? = none,
 }
@@ -58,9 +60,9 @@ pub fn plan(season: Season) -> Timetable {
       roster.shifts == season.shifts
         and has_one_period_per_departure(season, periods)
         and lists_periods(result.periods, periods)
-        and lists_pieces(result, periods, roster)
-        and has_season_peaks(result, periods, roster)
-        and has_daily_peaks(result, periods, roster)
+        and lists_pieces(result.pieces, periods, roster)
+        and has_season_peaks(result.peaks, periods, roster)
+        and has_daily_peaks(result.peaks, periods, roster)
     }
   }
 
@@ -70,9 +72,9 @@ pub fn plan(season: Season) -> Timetable {
         booked.hall == hall
           and departures.come_from(season.schedules, season.exceptions)
           and has_one_period_per_departure(season, periods)
-          and lists_belts(result, periods, booked)
+          and lists_belts(result.belt_plan, result.unplaced, periods, booked)
           and leaves_out_none_that_fits(periods, booked)
-          and lists_missed_belts(result, periods, departures, booked)
+          and lists_missed_belts(result.missed_belts, periods, departures, booked)
       }
     } else {
       result.belt_plan is none and result.unplaced is none and result.missed_belts is none
@@ -89,7 +91,7 @@ pub fn plan(season: Season) -> Timetable {
   // No departure is left without a staffed belt at any minute of its usual loading time.
   claim if succeeds {
     every flight: Name, minute: Int {
-      if is_loading(season, flight, minute) { has_staffed_belt(result, flight, minute) }
+      if is_loading(season, flight, minute) { has_staffed_belt(result.pieces, flight, minute) }
     }
   }
 
@@ -112,6 +114,7 @@ pub fn plan(season: Season) -> Timetable {
   roster = Roster(season.shifts)
   if season.hall is some(hall) { halls.check(hall, season.kinds) }
   halls.check_named_belts(season.hall, season.schedules, season.exceptions)
+
   departures = Flights(season.schedules, season.exceptions)
   periods = belts.periods_of(departures, season.kinds, season.peak_dates)
   prove has_one_period_per_departure(season, periods)
@@ -119,29 +122,9 @@ pub fn plan(season: Season) -> Timetable {
     periods.count_of(period) > 0 and period.closes - period.opens <= 2880
   }
 
-  var timetable = summarize(periods, roster)
-  if season.hall is some(hall) {
-    booked =
-      placing.place(hall, season.schedules, season.exceptions, season.kinds, season.peak_dates)
-    prove leaves_out_none_that_fits(periods, booked) by {
-      periods_are_the_departures(season, periods)
-    }
-
-    timetable.belt_plan = belt_plan(periods, booked)
-    timetable.unplaced = fold_periods(periods.filter(period => not booked.first_belts.has(period)))
-
-    prove every flight: Name, day: Day {
-      if departures.departure(flight, day)?.belt is some(name) { halls.has_belt(hall, name) }
-    } by {
-      halls.named_belt_is_in_hall(hall, season.schedules, season.exceptions, flight, day)
-    }
-
-    missed = belt_plans.missed_belts(periods, departures, booked)
-    if not missed.is_empty() { timetable.missed_belts = missed }
-    prove lists_missed_belts(timetable, periods, departures, booked)
-  }
-
-  timetable
+  ShiftTables { pieces, peaks } = shift_tables(periods, roster)
+  HallTables { belt_plan, unplaced, missed_belts } = hall_tables(season, departures, periods)
+  Timetable { periods: fold_periods(periods), pieces, peaks, belt_plan, unplaced, missed_belts }
 }
 
 // Reading JSON refuses these sooner, but a season may be built in code.
@@ -164,19 +147,18 @@ fn check_not_empty(dates: Pattern) {
   if dates.is_empty() { fail EmptyDates { dates } }
 }
 
-fn summarize(periods: [Period], roster: Roster) -> Timetable {
-  claim lists_periods(result.periods, periods)
-  claim lists_pieces(result, periods, roster)
-  claim has_season_peaks(result, periods, roster)
-  claim has_daily_peaks(result, periods, roster)
-  claim has_compact_patterns(result)
-  claim result.belt_plan is none and result.unplaced is none and result.missed_belts is none
-  claim every period in periods {
-    every minute in period.opens..period.closes { has_staffed_belt(result, period.flight, minute) }
-  }
+// The periods cut at shifts, and each shift's peaks.
+data ShiftTables { pieces: List<Repeating<Piece>>, peaks: List<ShiftPeak> }
 
-  claim every pattern in result.periods {
-    any period in periods { period.dated().value == pattern.value }
+fn shift_tables(periods: [Period], roster: Roster) -> ShiftTables {
+  claim lists_pieces(result.pieces, periods, roster)
+  claim has_season_peaks(result.peaks, periods, roster)
+  claim has_daily_peaks(result.peaks, periods, roster)
+  claim is_compact(result.pieces) and every peak in result.peaks { is_compact(peak.by_date) }
+  claim every period in periods {
+    every minute in period.opens..period.closes {
+      has_staffed_belt(result.pieces, period.flight, minute)
+    }
   }
 
   // So what `Roster.cut` claims of belt minutes holds of the timetable's pieces too.
@@ -185,47 +167,90 @@ fn summarize(periods: [Period], roster: Roster) -> Timetable {
   }
 
   loads = roster.cut(periods)
-  spec pieces = loads
   prove every shift: Name, day: Day, count: Int {
     if count > 0 {
-      is_peak(pieces, shift, day, count) == is_daily_peak(periods, roster, shift, day, count)
+      is_peak(loads, shift, day, count) == is_daily_peak(periods, roster, shift, day, count)
     }
   }
 
+  peaks = roster.shifts.map(shift => peak_of(loads, shift.name))
+  ShiftTables { pieces: fold_pieces(loads, roster), peaks }
+}
+
+fn fold_pieces(take loads: List<Load>, roster: Roster) -> List<Repeating<Piece>> {
+  proved require every load in loads { roster.shifts.any(shift => shift.name == load.value.shift) }
+
+  claim every day: Day, piece: Piece {
+    occurrences(result, day, piece) == times_cut(old loads, day, piece)
+  }
+
+  claim every load in old loads { occurrences(result, load.day, load.value) > 0 }
+  claim is_compact(result)
+
   starts = Map.of_pairs(roster.shifts.map(shift => (shift.name, shift.starts.minutes)))
-  prove every piece in pieces { starts.has(piece.value.shift) }
-  shift_peaks = roster.shifts.map(shift => peak_of(loads, shift.name))
-  piece_patterns = fold(shifts.without_belts(loads))
-  prove every it in piece_patterns { times_cut(pieces, it.dates.first, it.value) > 0 }
+  prove every load in loads { starts.has(load.value.shift) }
+  patterns = fold(shifts.without_belts(loads))
+  prove every it in patterns { times_cut(old loads, it.dates.first, it.value) > 0 }
 
   // So the sort below always finds a piece's shift.
-  prove every it in piece_patterns { starts.has(it.value.shift) }
+  prove every it in patterns { starts.has(it.value.shift) }
 
-  timetable = Timetable {
-    periods: fold_periods(periods),
-    pieces: piece_patterns.sorted_by(it => {
-      shift_start = starts.get(it.value.shift) else panic("a piece's shift is on the roster")
-      (shift_start, it.value.flight[..], it.dates.first, it.value.opens.minutes)
-    }),
-    peaks: shift_peaks,
+  patterns.sorted_by(it => {
+    shift_start = starts.get(it.value.shift) else panic("a piece's shift is on the roster")
+    (shift_start, it.value.flight[..], it.dates.first, it.value.opens.minutes)
+  })
+}
+
+// The last three fields of a Timetable.
+data HallTables {
+  belt_plan: List<Repeating<BeltOpening>>? = none,
+  unplaced: List<Repeating<Opening>>? = none,
+  missed_belts: List<Repeating<BeltOpening>>? = none,
+}
+
+fn hall_tables(season: Season, departures: Flights, periods: [Period]) -> HallTables {
+  proved require can_be_planned(season), has_one_period_per_departure(season, periods)
+  proved require departures.come_from(season.schedules, season.exceptions)
+  proved require every period: Period { periods.count_of(period) <= 1 }
+
+  claim if season.hall is some(hall) {
+    any booked: Bookings {
+      booked.hall == hall
+        and lists_belts(result.belt_plan, result.unplaced, periods, booked)
+        and leaves_out_none_that_fits(periods, booked)
+        and lists_missed_belts(result.missed_belts, periods, departures, booked)
+    }
+  } else {
+    result == HallTables {}
   }
 
-  prove every it in timetable.periods {
-    occurrences(timetable.periods, it.dates.first, it.value) > 0
+  claim if season.hall is some(hall) and result.belt_plan is some(placed) {
+    has_no_double_booking(placed, hall) and is_compact(placed)
   }
 
-  // Dropping the belts, folding and sorting lose no piece.
-  prove every day: Day, piece: Piece {
-    occurrences(timetable.pieces, day, piece) == times_cut(pieces, day, piece)
-  }
+  claim if result.unplaced is some(unplaced) { is_compact(unplaced) }
+  claim if result.missed_belts is some(missed) { is_compact(missed) and not missed.is_empty() }
 
-  prove every piece in pieces { occurrences(timetable.pieces, piece.day, piece.value) > 0 }
-  timetable
+  hall = season.hall else return HallTables {}
+  booked = placing.place(hall, season.schedules, season.exceptions, season.kinds, season.peak_dates)
+  proof periods_are_the_departures(season, periods)
+  proof halls.named_belts_are_in_hall(hall, season.schedules, season.exceptions)
+  missed = belt_plans.missed_belts(periods, departures, booked)
+  HallTables {
+    belt_plan: belt_plans.belt_plan(periods, booked),
+    unplaced: fold_periods(periods.filter(period => not booked.first_belts.has(period))),
+    missed_belts: if missed.is_empty() { none } else { missed },
+  }
 }
 
 fn fold_periods(periods: [Period]) -> List<Repeating<Opening>> {
   claim lists_periods(result, periods)
   claim is_compact(result)
+  claim every pattern in result {
+    any period in periods { period.dated().value == pattern.value }
+  } by {
+    prove occurrences(result, pattern.dates.first, pattern.value) > 0
+  }
 
   fold(periods.map(period => period.dated()))
     .sorted_by(it => (it.value.flight[..], it.dates.first, it.value.opens.minutes))

@@ -89,20 +89,25 @@ spec fn lists_periods(patterns: [Repeating<Opening>], periods: [Period]) -> Bool
 }
 
 // The patterns give each period's part of each shift that it meets, and nothing else.
-spec fn lists_pieces(timetable: Timetable, periods: [Period], roster: Roster) -> Bool {
+spec fn lists_pieces(pieces: [Repeating<Piece>], periods: [Period], roster: Roster) -> Bool {
   every day: Day, piece: Piece {
-    occurrences(timetable.pieces, day, piece)
+    occurrences(pieces, day, piece)
       == periods.count(period => is_piece_of(roster, period, day, piece))
   }
 }
 
 // Each period is on all the belts that it holds, or else is listed as having none. What may be held
 // is claimed of the type Bookings.
-spec fn lists_belts(timetable: Timetable, periods: [Period], booked: Bookings) -> Bool {
-  timetable.belt_plan is some(placed)
+spec fn lists_belts(
+  belt_plan: List<Repeating<BeltOpening>>?,
+  unplaced: List<Repeating<Opening>>?,
+  periods: [Period],
+  booked: Bookings,
+) -> Bool {
+  belt_plan is some(placed)
     and lists_bookings(placed, periods, booked)
-    and timetable.unplaced is some(unplaced)
-    and lists_periods(unplaced, periods.filter(period => not booked.first_belts.has(period)))
+    and unplaced is some(left_out)
+    and lists_periods(left_out, periods.filter(period => not booked.first_belts.has(period)))
 }
 
 // No belt is held for a departure that doesn't fly, and none stands empty while a departure that
@@ -115,31 +120,31 @@ spec fn leaves_out_none_that_fits(periods: [Period], booked: Bookings) -> Bool {
 // Each departure with a named belt has it as its first belt, or else is listed once with it.
 // Nothing else is listed.
 spec fn lists_missed_belts(
-  timetable: Timetable,
+  missed_belts: List<Repeating<BeltOpening>>?,
   periods: [Period],
   departures: Flights,
   booked: Bookings,
 ) -> Bool {
   every day: Day, row: BeltOpening {
-    listed = if timetable.missed_belts is some(missed) { occurrences(missed, day, row) } else { 0 }
+    listed = if missed_belts is some(missed) { occurrences(missed, day, row) } else { 0 }
     listed == times_missed(periods, departures, booked, day, row)
   }
 }
 
-spec fn has_season_peaks(timetable: Timetable, periods: [Period], roster: Roster) -> Bool {
-  is_never_short = every peak in timetable.peaks {
+spec fn has_season_peaks(peaks: [ShiftPeak], periods: [Period], roster: Roster) -> Bool {
+  is_never_short = every peak in peaks {
     every day: Day, minute: Int {
       if is_on_duty(roster, peak.shift, day, minute) { belts_needed(periods, minute) <= peak.belts }
     }
   }
 
-  uses_every_belt = every peak in timetable.peaks {
+  uses_every_belt = every peak in peaks {
     peak.belts == 0 or any day: Day, minute: Int {
       is_on_duty(roster, peak.shift, day, minute) and belts_needed(periods, minute) == peak.belts
     }
   }
 
-  timetable.peaks.map(peak => peak.shift) == roster.shifts.map(shift => shift.name)
+  peaks.map(peak => peak.shift) == roster.shifts.map(shift => shift.name)
     and is_never_short
     and uses_every_belt
 }
@@ -161,8 +166,8 @@ spec fn is_daily_peak(
 }
 
 // A shift has one peak for each date on which it needs a belt, and none for any other.
-spec fn has_daily_peaks(timetable: Timetable, periods: [Period], roster: Roster) -> Bool {
-  every peak in timetable.peaks {
+spec fn has_daily_peaks(peaks: [ShiftPeak], periods: [Period], roster: Roster) -> Bool {
+  every peak in peaks {
     every day: Day, count: Int {
       occurrences(peak.by_date, day, count)
         == Int(count > 0 and is_daily_peak(periods, roster, peak.shift, day, count))
@@ -190,8 +195,8 @@ spec fn is_loading(season: Season, flight: Name, minute: Int) -> Bool {
   }
 }
 
-spec fn has_staffed_belt(timetable: Timetable, flight: Name, minute: Int) -> Bool {
-  any pattern in timetable.pieces {
+spec fn has_staffed_belt(pieces: [Repeating<Piece>], flight: Name, minute: Int) -> Bool {
+  any pattern in pieces {
     any day: Day {
       pattern.dates.has(day) and covers(pattern.value, day, flight, minute)
     }
