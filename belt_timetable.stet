@@ -3,8 +3,8 @@
 pub module
 
 import time
+import ./src/belt_periods
 import ./src/belt_plans
-import ./src/belts
 import ./src/calendar
 import ./src/flights
 import ./src/halls
@@ -29,9 +29,9 @@ pub type Schedule = flights.Schedule
 pub type Exception = flights.Exception
 pub type Cancellation = flights.Cancellation
 pub type Change = flights.Change
-pub type MinutesBefore = belts.MinutesBefore
-pub type BeltCount = belts.BeltCount
-pub type Kind = belts.Kind
+pub type MinutesBefore = belt_periods.MinutesBefore
+pub type BeltCount = belt_periods.BeltCount
+pub type Kind = belt_periods.Kind
 pub type StartTime = shifts.StartTime
 pub type Shift = shifts.Shift
 pub type ClearMinutes = halls.ClearMinutes
@@ -42,7 +42,7 @@ pub type Hall = halls.Hall
 pub type Timetable = timetable.Timetable
 pub type Repeating<T> = repeats.Repeating<T>
 pub type Dated<T> = repeats.Dated<T>
-pub type Opening = belts.Opening
+pub type Opening = belt_periods.Opening
 pub type Piece = shifts.Piece
 pub type ShiftPeak = peaks.ShiftPeak
 pub type BeltOpening = belt_plans.BeltOpening
@@ -51,7 +51,7 @@ pub type BeltOpening = belt_plans.BeltOpening
 pub type EmptyDates = timetable.EmptyDates
 pub type ShiftProblem = shifts.Problem
 pub type FlightProblem = flights.Problem
-pub type BeltProblem = belts.Problem
+pub type BeltProblem = belt_periods.Problem
 pub type HallProblem = halls.Problem
 
 // Returns the season's belt periods, whole and cut at shifts, and each shift's peaks. If it has a

@@ -1,5 +1,5 @@
 // Chooses belts for a group of periods, which are those of one schedule or one exception.
-import ./belts { Period }
+import ./belt_periods { Period }
 import ./bookings { Bookings, can_take, is_settled, only_adds, only_adds_from }
 import ./flights { Flights }
 import ./halls { ClearMinutes, named_belt }

@@ -1,5 +1,5 @@
 // Lists the hall's bookings as patterns, belt by belt.
-import ./belts { Period }
+import ./belt_periods { Period }
 import ./bookings { Bookings }
 import ./calendar { Day, Time }
 import ./flights { Flights, Name }

@@ -1,5 +1,5 @@
 // Which departures hold which of the hall's belts. A belt is known by its position in the hall.
-import ./belts { Period }
+import ./belt_periods { Period }
 import ./halls { Hall, suits }
 import ./timelines { Span, Timeline, are_apart, span_of }
 

@@ -1,4 +1,4 @@
-import ./belts { BeltCount }
+import ./belt_periods { BeltCount }
 import ./calendar { minutes_per_day }
 import ./halls { Belt }
 import ./samples { at, dates, on }

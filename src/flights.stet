@@ -156,7 +156,8 @@ pub fn Flights.departure(self, flight: Str, day: Day) -> Departure? {
   (try @by_name.get(flight)).get(day)
 }
 
-pub spec fn names(exception: Exception, flight: Name, day: Day) -> Bool {
+// Whether this is the exception's flight, and one of its dates.
+pub spec fn applies_to(exception: Exception, flight: Name, day: Day) -> Bool {
   match exception {
     :cancel(cancellation) => cancellation.flight == flight and cancellation.dates.has(day)
     :change(change) => change.flight == flight and change.dates.has(day)
@@ -176,10 +177,10 @@ pub fn Flights.new(schedules: [Schedule], exceptions: [Exception]) -> Flights {
   claim succeeds == is_consistent(schedules, exceptions)
   claim if succeeds { result.come_from(schedules, exceptions) }
 
-  // Where no exception names a flight and a date, the schedules alone decide.
+  // Where no exception applies, the schedules alone decide.
   claim if succeeds {
     every flight: Name, day: Day {
-      if every exception in exceptions { not names(exception, flight, day) } {
+      if every exception in exceptions { not applies_to(exception, flight, day) } {
         result.departure(flight, day) == scheduled(schedules, flight, day)
       }
     }
@@ -189,9 +190,10 @@ pub fn Flights.new(schedules: [Schedule], exceptions: [Exception]) -> Flights {
   claim if succeeds {
     every flight: Name, day: Day {
       every i, exception in exceptions {
-        if exception is :cancel(_) and names(exception, flight, day) {
-          result.departure(flight, day) is none
-            or any later in exceptions[i + 1..] { later is :add(_) and names(later, flight, day) }
+        if exception is :cancel(_) and applies_to(exception, flight, day) {
+          result.departure(flight, day) is none or any later in exceptions[i + 1..] {
+            later is :add(_) and applies_to(later, flight, day)
+          }
         }
       }
     }
@@ -234,7 +236,7 @@ pub fn Flights.as_scheduled(schedules: [Schedule]) -> Flights {
 }
 
 pub spec fn scheduled(schedules: [Schedule], flight: Name, day: Day) -> Departure? {
-  claim result is none or any schedule in schedules { names(:add(schedule), flight, day) }
+  claim result is none or any schedule in schedules { applies_to(:add(schedule), flight, day) }
 
   last = schedules.last() else return none
   if last.flight == flight and last.dates.has(day) {
@@ -253,14 +255,14 @@ pub spec fn amended(
 ) -> Departure? {
   last = exceptions.last() else return scheduled(schedules, flight, day)
   before = amended(schedules, exceptions[..exceptions.size - 1], flight, day)
-  if names(last, flight, day) { outcome(last, before) } else { before }
+  if applies_to(last, flight, day) { outcome(last, before) } else { before }
 }
 
 // The exceptions as they'd be with no belt named, and so without the changes that give nothing
 // else.
-pub spec fn without_belts(exceptions: [Exception]) -> [Exception] {
+pub spec fn without_named_belts(exceptions: [Exception]) -> [Exception] {
   last = exceptions.last() else return []
-  before = without_belts(exceptions[..exceptions.size - 1])
+  before = without_named_belts(exceptions[..exceptions.size - 1])
   match last {
     :cancel(_) => before + [last]
     :add(schedule) => before + [Exception.add(Schedule { ..schedule, belt: none })]
@@ -269,7 +271,7 @@ pub spec fn without_belts(exceptions: [Exception]) -> [Exception] {
   }
 }
 
-pub proof fn belts_change_no_departure(
+pub proof fn named_belts_change_no_departure(
   schedules: [Schedule],
   exceptions: [Exception],
   flight: Name,
@@ -278,15 +280,15 @@ pub proof fn belts_change_no_departure(
   claim amended(schedules, exceptions, flight, day).map(it => Departure { ..it, belt: none })
     == amended(
       schedules.map(it => Schedule { ..it, belt: none }),
-      without_belts(exceptions),
+      without_named_belts(exceptions),
       flight,
       day,
     )
 
   if not exceptions.is_empty() {
-    belts_change_no_departure(schedules, exceptions[..exceptions.size - 1], flight, day)
+    named_belts_change_no_departure(schedules, exceptions[..exceptions.size - 1], flight, day)
   } else if not schedules.is_empty() {
-    belts_change_no_departure(schedules[..schedules.size - 1], exceptions, flight, day)
+    named_belts_change_no_departure(schedules[..schedules.size - 1], exceptions, flight, day)
   }
 }
 
@@ -305,36 +307,36 @@ pub spec fn is_unclear(exception: Exception, before: Departure?) -> Bool {
     and not (-12 * 60 <= departs.minutes - was.departs.minutes <= 12 * 60)
 }
 
-// An addition may name no departure that's already there. Any other exception has to name one, and
+// An addition may find no departure that's already there. Any other exception has to find one, and
 // be clear about the day of each.
 pub spec fn is_accepted(schedules: [Schedule], earlier: [Exception], next: Exception) -> Bool {
-  names_a_departure = any flight: Name, day: Day {
-    names(next, flight, day) and amended(schedules, earlier, flight, day) is not none
+  finds_a_departure = any flight: Name, day: Day {
+    applies_to(next, flight, day) and amended(schedules, earlier, flight, day) is not none
   }
 
   is_clear = every flight: Name, day: Day {
-    if names(next, flight, day) {
+    if applies_to(next, flight, day) {
       not is_unclear(next, amended(schedules, earlier, flight, day))
     }
   }
 
-  if next is :add(_) { not names_a_departure } else { names_a_departure and is_clear }
+  if next is :add(_) { not finds_a_departure } else { finds_a_departure and is_clear }
 }
 
 // Refuses the exception, or else amends the departures by it.
 pub fn Flights.apply(edit self, exception: Exception) {
-  spec names_a_departure = any flight: Name, day: Day {
-    names(exception, flight, day) and (old self).departure(flight, day) is not none
+  spec finds_a_departure = any flight: Name, day: Day {
+    applies_to(exception, flight, day) and (old self).departure(flight, day) is not none
   }
 
   spec is_clear = every flight: Name, day: Day {
-    if names(exception, flight, day) {
+    if applies_to(exception, flight, day) {
       not is_unclear(exception, (old self).departure(flight, day))
     }
   }
 
   claim succeeds
-    == if exception is :add(_) { not names_a_departure } else { names_a_departure and is_clear }
+    == if exception is :add(_) { not finds_a_departure } else { finds_a_departure and is_clear }
 
   // A time with no +1 or -1 never puts a departure on one day if the next or the last is nearer.
   claim if succeeds and exception is :change(_) {
@@ -349,14 +351,14 @@ pub fn Flights.apply(edit self, exception: Exception) {
   }
 
   claim every flight: Name, day: Day {
-    if not names(exception, flight, day) {
+    if not applies_to(exception, flight, day) {
       @departure(flight, day) == (old self).departure(flight, day)
     }
   }
 
   claim if succeeds {
     every flight: Name, day: Day {
-      if names(exception, flight, day) {
+      if applies_to(exception, flight, day) {
         @departure(flight, day) == outcome(exception, (old self).departure(flight, day))
       }
     }
@@ -379,7 +381,7 @@ pub fn Flights.amend(edit self, exception: Exception) {
   claim every flight: Name, day: Day {
     was = (old self).departure(flight, day)
     @departure(flight, day)
-      == if names(exception, flight, day) { outcome(exception, was) } else { was }
+      == if applies_to(exception, flight, day) { outcome(exception, was) } else { was }
   }
 
   match exception {
@@ -389,7 +391,7 @@ pub fn Flights.amend(edit self, exception: Exception) {
   }
 }
 
-// What an exception leaves on a date that it names.
+// What an exception leaves on a date that it applies to.
 pub spec fn outcome(exception: Exception, before: Departure?) -> Departure? {
   match exception {
     :cancel(_) => none

@@ -65,9 +65,10 @@ test "a flight can't have two departures for one date" {
 }
 
 test "an exception that matches no departure is refused" {
-  (flight, named) = each(("EK1", dates("2027-06-08", "2027-06-08")), ("EK01", london().dates))
-  exception = each(cancel(flight, named), :change(Change { flight, dates: named, kind: "narrow" }))
-  expect Flights([london()], [exception]) fails Problem.no_departure(flight, named)
+  (flight, on_dates) = each(("EK1", dates("2027-06-08", "2027-06-08")), ("EK01", london().dates))
+  exception =
+    each(cancel(flight, on_dates), :change(Change { flight, dates: on_dates, kind: "narrow" }))
+  expect Flights([london()], [exception]) fails Problem.no_departure(flight, on_dates)
 }
 
 test "a change of over 12 hours is refused with the earliest such date, whichever was sent first" {

@@ -1,21 +1,21 @@
 // The JSON forms of a season and a timetable.
 import json
-import ./samples { at, dates }
 import ./flights { Cancellation, Change, Exception, Schedule }
+import ./samples { at, dates }
 import ./timetable { Season, Timetable, plan }
 
 const summer: [u8] = embed "../examples/summer.json"
 const hall: [u8] = embed "../examples/hall.json"
 
 test "each kind of exception is read" {
-  named = `"flight":"EK1","dates":{"from":"2027-06-01"}`
+  subject = `"flight":"EK1","dates":{"from":"2027-06-01"}`
   first = dates("2027-06-01", "2027-06-01")
-  expect json.decode_strict<Exception>("\{\"action\":\"cancel\",{named}}")
+  expect json.decode_strict<Exception>("\{\"action\":\"cancel\",{subject}}")
     == :cancel(Cancellation { flight: "EK1", dates: first })
-  expect json.decode_strict<Exception>("\{\"action\":\"change\",{named},\"departs\":\"00:10+1\"}")
+  expect json.decode_strict<Exception>("\{\"action\":\"change\",{subject},\"departs\":\"00:10+1\"}")
     == :change(Change { flight: "EK1", dates: first, departs: at("00:10+1") })
   expect json.decode_strict<Exception>(
-    "\{\"action\":\"add\",{named},\"departs\":\"09:00\",\"kind\":\"wide\"}"
+    "\{\"action\":\"add\",{subject},\"departs\":\"09:00\",\"kind\":\"wide\"}"
   ) == :add(Schedule { flight: "EK1", dates: first, kind: "wide", departs: at("09:00") })
 }
 

@@ -1,5 +1,5 @@
 // The baggage hall: its belts, and what each of them may be used for. Its dates are local.
-import ./belts { Kind, Period }
+import ./belt_periods { Kind, Period }
 import ./calendar { Day, Pattern, minutes_per_day }
 import ./flights { Exception, Flights, Name, Schedule, amended }
 

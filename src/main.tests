@@ -1,7 +1,7 @@
 // These tests run the real main on a simulated machine.
 import server/scenarios { CommandResult, run_command, start_command }
+import ./belt_periods { Opening }
 import ./belt_plans { BeltOpening }
-import ./belts { Opening }
 import ./flights { Cancellation, Change }
 import ./repeats { Dated, Repeating, expand }
 import ./samples { at, dates, on }

@@ -1,8 +1,8 @@
 // A slow model that follows SPEC.md a date and a minute at a time. It uses the standard library's
 // calendar, and none of the planner's functions.
 import time
+import ./belt_periods { Kind }
 import ./belt_plans { BeltOpening }
-import ./belts { Kind }
 import ./calendar { Pattern }
 import ./flights { Change, Exception, Problem }
 import ./halls { Hall }
@@ -72,16 +72,16 @@ fn receive(edit flown: List<Flown>, message: Exception) -> Problem? {
 }
 
 // Local times are kept as the Moments at which a UTC clock would show them.
-data Belt { flight: Text, count: Int, opens: Moment, closes: Moment }
+data ModelPeriod { flight: Text, belts: Int, opens: Moment, closes: Moment }
 
-fn model_belt(season: Season, flown: Flown) -> Belt {
+fn model_period(season: Season, flown: Flown) -> ModelPeriod {
   kind = season.kinds.first_where(it => it.name == flown.kind) else panic("the kind is listed")
   departs = flown.date.start_of_day() + 1m * flown.minutes + 4h
   is_peak = season.peak_dates.any(pattern => dates_of(pattern).has(time.date(departs)))
   lead = if is_peak { kind.peak_opens_before else kind.opens_before } else { kind.opens_before }
-  Belt {
+  ModelPeriod {
     flight: flown.flight,
-    count: kind.belts,
+    belts: kind.belts,
     opens: departs - 1m * lead,
     closes: departs - 1m * kind.closes_before,
   }
@@ -114,11 +114,11 @@ fn expect_order(season: Season, timetable: Timetable) {
 }
 
 // A departure and the positions in the hall of the belts that it holds.
-data Held { flown: Flown, period: Belt, first: Int, last: Int }
+data Held { flown: Flown, period: ModelPeriod, first: Int, last: Int }
 
 fn held_from(season: Season, flown: Flown, first: Int) -> Held {
-  period = model_belt(season, flown)
-  Held { flown, period, first, last: first + period.count - 1 }
+  period = model_period(season, flown)
+  Held { flown, period, first, last: first + period.belts - 1 }
 }
 
 type ModelHall { season: Season, hall: Hall, closed: List<Set<time.Date>>, held: List<Held> = [] }
@@ -211,13 +211,13 @@ fn ModelHall.try_again(edit self, flown: [Flown]) {
   without = flown
     .filter(it => not with_belts.has((it.flight, it.date)))
     .filter(it => @season.kinds.any(kind => kind.name == it.kind))
-    .map(it => (model_belt(@season, it).opens, it))
+    .map(it => (model_period(@season, it).opens, it))
   for (_, departure) in without.sorted_by(((opens, it)) => (opens, it.flight[..], it.date)) {
     @place(@try_named([departure]))
   }
 }
 
-fn period_line(label: Str, period: Belt) -> Text {
+fn period_line(label: Str, period: ModelPeriod) -> Text {
   line(time.date(period.opens), label, period.opens, period.closes)
 }
 
@@ -264,7 +264,7 @@ fn expect_belt_plan(season: Season, timetable: Timetable) {
   elsewhere = flown.filter_map(it => {
     named = try it.belt
     if first_belts.get((it.flight, it.date)) == named { return none }
-    period_line("{named} {it.flight}", model_belt(season, it))
+    period_line("{named} {it.flight}", model_period(season, it))
   })
 
   missed = timetable.missed_belts else []
@@ -275,7 +275,7 @@ fn expect_belt_plan(season: Season, timetable: Timetable) {
   with_belts = Set.of(model.held.map(it => (it.flown.flight, it.flown.date)))
   flown.retain(it => not with_belts.has((it.flight, it.date)))
   expect lines(unplaced, it => "{it.flight} {it.opens.minutes} {it.closes.minutes}")
-    == flown.map(it => period_line(it.flight, model_belt(season, it))).sorted()
+    == flown.map(it => period_line(it.flight, model_period(season, it))).sorted()
 
   expect unplaced.map(it => (it.value.flight, it.dates.first, it.value.opens.minutes)).is_sorted()
   for patterns in [placed, missed] {
@@ -294,11 +294,12 @@ fn expect_timetable(season: Season, flown: [Flown]) {
   expect_order(season, timetable)
   expect_belt_plan(season, timetable)
 
-  open = flown.map(it => model_belt(season, it))
+  open = flown.map(it => model_period(season, it))
   expect lines(timetable.periods, it => "{it.flight} {it.opens.minutes} {it.closes.minutes}")
     == open.map(it => line(time.date(it.opens), it.flight, it.opens, it.closes)).sorted()
 
-  // A shift lasts at most a day, so it starts no earlier than the day before a belt that it serves.
+  // A shift lasts at most a day, so it starts no earlier than the day before a period that it
+  // meets.
   shift_dates =
     Set.of(open.flat_map(it => time.date(it.opens - 24h).through(time.date(it.closes)).list()))
 
@@ -310,12 +311,12 @@ fn expect_timetable(season: Season, flown: [Flown]) {
       starts = date.start_of_day() + 1m * shift.starts.minutes
       ends = starts + length
       var peak = 0
-      for belt in open {
-        opens = max(belt.opens, starts)
-        closes = min(belt.closes, ends)
+      for period in open {
+        opens = max(period.opens, starts)
+        closes = min(period.closes, ends)
         if opens >= closes { continue }
-        pieces.push(line(date, "{shift.name} {belt.flight}", opens, closes))
-        peak = max(peak, open.filter(it => it.opens <= opens < it.closes).sum(it => it.count))
+        pieces.push(line(date, "{shift.name} {period.flight}", opens, closes))
+        peak = max(peak, open.filter(it => it.opens <= opens < it.closes).sum(it => it.belts))
       }
 
       if peak > 0 { peaks.push("{date} {peak}") }
@@ -387,7 +388,7 @@ fn within_limit(kind: Kind) -> Kind {
 // A kind whose belt opens too early is refused, and is then given the longest time that's allowed.
 fn expect_kinds(draft: Season) {
   if draft.kinds.first_where(it => it != within_limit(it)) is some(kind) {
-    expect plan(draft) fails belts.Problem.opens_too_early(kind.name)
+    expect plan(draft) fails belt_periods.Problem.opens_too_early(kind.name)
   }
 
   expect_messages(Season { ..draft, kinds: draft.kinds.map(it => within_limit(it)) })

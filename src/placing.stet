@@ -1,5 +1,5 @@
 // Decides which belts each departure gets.
-import ./belts { Kind, Period, has_distinct_names, is_period_of }
+import ./belt_periods { Kind, Period, has_distinct_names, is_period_of }
 import ./bookings { Bookings, is_settled }
 import ./calendar { Pattern }
 import ./flights { Exception, Flights, Schedule, amended }

@@ -1,8 +1,8 @@
 // The steps by which one exception changes the bookings.
 import ./belt_choice { book_named, place_group }
-import ./belts { Period }
+import ./belt_periods { Period }
 import ./bookings { Bookings, clash, has_belts_for, is_settled, only_adds_from }
-import ./flights { Exception, Flights, names }
+import ./flights { Exception, Flights, applies_to }
 import ./halls { named_belt }
 import ./traffic { Traffic }
 import ./waiting_lists { Gap, WaitingList, gap_of }
@@ -22,7 +22,7 @@ pub fn place_exception(
 
   // No other departure loses or changes belts.
   claim every period, first in (old booked).first_belts {
-    if not names(exception, period.flight, period.utc_day) {
+    if not applies_to(exception, period.flight, period.utc_day) {
       booked.first_belts.get(period) == first
     }
   }

@@ -1,6 +1,6 @@
 // The order in which the schedules get their belts, before any exception.
 import ./belt_choice { book_named, is_in, place_groups }
-import ./belts { Period }
+import ./belt_periods { Period }
 import ./bookings { Bookings, clash, is_settled, has_belts_for }
 import ./flights { Schedule }
 import ./halls { named_belt }

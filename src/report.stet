@@ -1,7 +1,7 @@
 // Lays a timetable out as plain-text tables.
 import unicode
+import ./belt_periods { Opening }
 import ./belt_plans { BeltOpening }
-import ./belts { Opening }
 import ./calendar { date }
 import ./repeats { Repeating, expand }
 import ./shifts { Piece }

@@ -1,6 +1,6 @@
 import json
 import random
-import ./belts { Kind }
+import ./belt_periods { Kind }
 import ./flights { Name, Schedule }
 import ./halls { Belt, Hall }
 import ./samples { at, dates }

@@ -1,7 +1,7 @@
 // Generates whole seasons, and compares each one's timetable with the model's.
 import random { Rng }
 import time
-import ./belts { BeltCount, Kind }
+import ./belt_periods { BeltCount, Kind }
 import ./calendar { Day, Pattern, Time, Weekdays }
 import ./flights { Cancellation, Change, Exception, Flights, Name, Schedule }
 import ./halls { Belt, Hall }

@@ -1,5 +1,5 @@
 // Cuts belt periods where the staff's shifts change. Every date and time here is local.
-import ./belts { BeltCount, Minute, Period }
+import ./belt_periods { BeltCount, Minute, Period }
 import ./calendar { Day, Time, minutes_per_day }
 import ./flights { Name }
 import ./repeats { Dated, times_listed }
@@ -116,30 +116,30 @@ pub data Piece { shift: Name, flight: Name, opens: Time, closes: Time }
 // whose pattern runs on through a change of kind that keeps its times.
 pub data Load { day: Day, value: Piece, belts: BeltCount }
 
-pub spec fn times_cut(pieces: [Load], day: Day, value: Piece) -> Int {
-  pieces.count(piece => piece.value == value and piece.day == day)
+pub spec fn times_cut(loads: [Load], day: Day, value: Piece) -> Int {
+  loads.count(load => load.value == value and load.day == day)
 }
 
-pub fn without_belts(take pieces: List<Load>) -> List<Dated<Piece>> {
+pub fn dated_pieces(take loads: List<Load>) -> List<Dated<Piece>> {
   claim every day: Day, value: Piece {
-    times_listed(result, day, value) == times_cut(old pieces, day, value)
+    times_listed(result, day, value) == times_cut(old loads, day, value)
   }
 
   var dated = List<Dated<Piece>>()
-  dated.reserve(pieces.size)
-  for piece in take pieces { dated.push(Dated { day: piece.day, value: piece.value }) }
+  dated.reserve(loads.size)
+  for load in take loads { dated.push(Dated { day: load.day, value: load.value }) }
   dated
 }
 
-pub spec fn piece_minutes(pieces: [Load]) -> Int {
-  pieces.sum(piece => piece.value.closes.minutes - piece.value.opens.minutes)
+pub spec fn load_minutes(loads: [Load]) -> Int {
+  loads.sum(load => load.value.closes.minutes - load.value.opens.minutes)
 }
 
-// How many belts the pieces give to one shift of one date, at this minute.
-pub spec fn belts_given(pieces: [Load], shift: Name, day: Day, minute: Int) -> Int {
-  pieces.sum(piece => {
-    is_open = piece.value.opens.minutes <= minute - day * 24 * 60 < piece.value.closes.minutes
-    if piece.value.shift == shift and piece.day == day and is_open { piece.belts } else { 0 }
+// How many belts the loads give to one shift of one date, at this minute.
+pub spec fn belts_given(loads: [Load], shift: Name, day: Day, minute: Int) -> Int {
+  loads.sum(load => {
+    is_open = load.value.opens.minutes <= minute - day * 24 * 60 < load.value.closes.minutes
+    if load.value.shift == shift and load.day == day and is_open { load.belts } else { 0 }
   })
 }
 
@@ -147,8 +147,8 @@ pub spec fn belts_needed(periods: [Period], minute: Int) -> Int {
   periods.sum(period => if period.opens <= minute < period.closes { period.belts } else { 0 })
 }
 
-pub spec fn flight_piece_minutes(pieces: [Load], flight: Name) -> Int {
-  piece_minutes(pieces.filter(piece => piece.value.flight == flight))
+pub spec fn flight_load_minutes(loads: [Load], flight: Name) -> Int {
+  load_minutes(loads.filter(load => load.value.flight == flight))
 }
 
 pub spec fn flight_period_minutes(periods: [Period], flight: Name) -> Int {
@@ -168,8 +168,8 @@ pub spec fn covers(piece: Piece, day: Day, flight: Name, minute: Int) -> Bool {
 }
 
 pub fn Roster.cut(self, periods: [Period]) -> List<Load> {
-  claim every piece in result { @shifts.any(shift => shift.name == piece.value.shift) }
-  claim piece_minutes(result) == periods.sum(period => period.closes - period.opens)
+  claim every load in result { @shifts.any(shift => shift.name == load.value.shift) }
+  claim load_minutes(result) == periods.sum(period => period.closes - period.opens)
 
   // At every minute, the shift on duty has all the belts that are open, and no other shift has any.
   claim every minute: Int, shift: Name, day: Day {
@@ -179,12 +179,12 @@ pub fn Roster.cut(self, periods: [Period]) -> List<Load> {
 
   // No flight loses a minute to another.
   claim every flight: Name {
-    flight_piece_minutes(result, flight) == flight_period_minutes(periods, flight)
+    flight_load_minutes(result, flight) == flight_period_minutes(periods, flight)
   }
 
   claim every period in periods {
     every minute in period.opens..period.closes {
-      any piece in result { covers(piece.value, piece.day, period.flight, minute) }
+      any load in result { covers(load.value, load.day, period.flight, minute) }
     }
   }
 
@@ -194,10 +194,10 @@ pub fn Roster.cut(self, periods: [Period]) -> List<Load> {
     times_cut(result, day, piece) == periods.count(period => is_piece_of(self, period, day, piece))
   }
 
-  var pieces = List<Load>()
+  var loads = List<Load>()
   for done, period in periods {
     invariant every minute: Int, shift: Name, day: Day {
-      belts_given(pieces, shift, day, minute)
+      belts_given(loads, shift, day, minute)
         == if is_on_duty(self, shift, day, minute) {
           belts_needed(periods[..done], minute)
         } else {
@@ -206,29 +206,29 @@ pub fn Roster.cut(self, periods: [Period]) -> List<Load> {
     }
 
     invariant every flight: Name {
-      flight_piece_minutes(pieces, flight) == flight_period_minutes(periods[..done], flight)
+      flight_load_minutes(loads, flight) == flight_period_minutes(periods[..done], flight)
     }
 
     invariant every day: Day, piece: Piece {
-      times_cut(pieces, day, piece)
+      times_cut(loads, day, piece)
         == periods[..done].count(earlier => is_piece_of(self, earlier, day, piece))
     }
 
-    pieces.append(@cut_period(period))
+    loads.append(@cut_period(period))
   }
 
-  pieces
+  loads
 }
 
 fn Roster.cut_period(self, period: Period) -> List<Load> {
-  claim every piece in result { @shifts.any(shift => shift.name == piece.value.shift) }
-  claim every piece in result { piece.value.flight == period.flight }
+  claim every load in result { @shifts.any(shift => shift.name == load.value.shift) }
+  claim every load in result { load.value.flight == period.flight }
   claim every flight: Name {
-    result.filter(piece => piece.value.flight == flight)
+    result.filter(load => load.value.flight == flight)
       == if flight == period.flight { result } else { [] }
   }
 
-  claim piece_minutes(result) == period.closes - period.opens
+  claim load_minutes(result) == period.closes - period.opens
   claim every minute: Int, shift: Name, day: Day {
     belts_given(result, shift, day, minute)
       == if period.opens <= minute < period.closes and is_on_duty(self, shift, day, minute) {
@@ -243,15 +243,15 @@ fn Roster.cut_period(self, period: Period) -> List<Load> {
   }
 
   claim every minute in period.opens..period.closes {
-    any piece in result { covers(piece.value, piece.day, period.flight, minute) }
+    any load in result { covers(load.value, load.day, period.flight, minute) }
   }
 
-  var pieces = List<Load>(), opens = period.opens
+  var loads = List<Load>(), opens = period.opens
   while opens < period.closes {
     // Each piece after the first begins at a change of shift.
     invariant opens == period.opens or opens == period.closes or is_handover(self, opens)
     invariant every day: Day, listed: Piece {
-      times_cut(pieces, day, listed) == Int(
+      times_cut(loads, day, listed) == Int(
         is_piece_of(self, period, day, listed) and day * 24 * 60 + listed.opens.minutes < opens
       )
     }
@@ -287,11 +287,11 @@ fn Roster.cut_period(self, period: Period) -> List<Load> {
       pieces_match(self, period, shift_day, piece, day, other)
     }
 
-    pieces.push(Load { day: duty.day, value: piece, belts: period.belts })
+    loads.push(Load { day: duty.day, value: piece, belts: period.belts })
     opens = closes
   }
 
-  pieces
+  loads
 }
 
 // A period has at most one piece in a shift.

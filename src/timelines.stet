@@ -1,5 +1,5 @@
 // The times at which one belt is in use.
-import ./belts { Minute, Period }
+import ./belt_periods { Minute, Period }
 import ./halls { ClearMinutes }
 
 pub data Span { opens: Minute, closes: Minute } where opens < closes

@@ -4,8 +4,8 @@ must only panic explicitly
 part timetable_rules
 
 import json { Json }
+import ./belt_periods { Kind, Opening, Period }
 import ./belt_plans { BeltOpening, has_no_double_booking, lists_bookings, times_missed }
-import ./belts { Kind, Opening, Period }
 import ./bookings { Bookings, is_settled }
 import ./calendar { Day, Pattern, all_days, date }
 import ./flights { Departure, Exception, Flights, Name, Schedule, amended }
@@ -104,19 +104,19 @@ pub fn plan(season: Season) -> Timetable {
 
   // An overlong range or belt time is never worked through.
   claim if not flights.has_no_long_range(season.schedules, season.exceptions)
-      or not belts.has_no_long_belt_time(season.kinds) {
-    Flights.new never called and belts.periods_of never called
+      or not belt_periods.has_no_long_belt_time(season.kinds) {
+    Flights.new never called and belt_periods.periods_of never called
   }
 
   check_dates(season)
   flights.check_each(season.schedules, season.exceptions)
-  belts.check_opening_times(season.kinds)
+  belt_periods.check_opening_times(season.kinds)
   roster = Roster(season.shifts)
   if season.hall is some(hall) { halls.check(hall, season.kinds) }
   halls.check_named_belts(season.hall, season.schedules, season.exceptions)
 
   departures = Flights(season.schedules, season.exceptions)
-  periods = belts.periods_of(departures, season.kinds, season.peak_dates)
+  periods = belt_periods.periods_of(departures, season.kinds, season.peak_dates)
   prove has_one_period_per_departure(season, periods)
   prove every period in periods {
     periods.count_of(period) > 0 and period.closes - period.opens <= 2880
@@ -189,7 +189,7 @@ fn fold_pieces(take loads: List<Load>, roster: Roster) -> List<Repeating<Piece>>
 
   starts = Map.of_pairs(roster.shifts.map(shift => (shift.name, shift.starts.minutes)))
   prove every load in loads { starts.has(load.value.shift) }
-  patterns = fold(shifts.without_belts(loads))
+  patterns = fold(shifts.dated_pieces(loads))
   prove every it in patterns { times_cut(old loads, it.dates.first, it.value) > 0 }
 
   // So the sort below always finds a piece's shift.

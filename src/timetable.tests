@@ -1,7 +1,7 @@
 import ./calendar { Time, Weekdays }
 import ./samples { at, dates }
 
-fn season_of(schedules: [Schedule], opens_before: belts.MinutesBefore = 180) -> Season {
+fn season_of(schedules: [Schedule], opens_before: belt_periods.MinutesBefore = 180) -> Season {
   Season {
     schedules: copy schedules,
     kinds: [Kind { name: "wide", opens_before }],
@@ -53,7 +53,7 @@ test "any schedule stays one pattern, moved by as many days as its belt" (
   if days.is_empty() { return }
   season = season_of([flight(utc, Time { minutes: departs })], lead)
   if lead > 2880 {
-    expect plan(season) fails belts.Problem.opens_too_early("wide")
+    expect plan(season) fails belt_periods.Problem.opens_too_early("wide")
     return
   }
 

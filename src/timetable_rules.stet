@@ -5,20 +5,20 @@ spec fn can_be_planned(season: Season) -> Bool {
   has_no_empty_dates(season)
     and flights.has_no_long_range(season.schedules, season.exceptions)
     and flights.has_no_empty_change(season.exceptions)
-    and belts.has_no_long_belt_time(season.kinds)
+    and belt_periods.has_no_long_belt_time(season.kinds)
     and shifts.is_roster(season.shifts)
     and (if season.hall is some(hall) { halls.is_hall(hall, season.kinds) })
     and halls.has_named_belts(season.hall, season.schedules, season.exceptions)
     and flights.is_consistent(season.schedules, season.exceptions)
-    and belts.has_distinct_names(season.kinds)
+    and belt_periods.has_distinct_names(season.kinds)
     and every flight: Name, day: Day {
       if amended(season.schedules, season.exceptions, flight, day) is some(departure) {
-        belts.can_be_served(day, departure, season.kinds, season.peak_dates)
+        belt_periods.can_be_served(day, departure, season.kinds, season.peak_dates)
       }
     }
 }
 
-// Each schedule, exception and set of peak or closed dates names at least one date.
+// Each schedule, exception and set of peak or closed dates has at least one date.
 spec fn has_no_empty_dates(season: Season) -> Bool {
   (every schedule in season.schedules { has_a_date(schedule.dates) })
     and (every dates in season.peak_dates { has_a_date(dates) })
@@ -28,7 +28,7 @@ spec fn has_no_empty_dates(season: Season) -> Bool {
       }
     })
     and every exception in season.exceptions {
-      any flight: Name, day: Day { flights.names(exception, flight, day) }
+      any flight: Name, day: Day { flights.applies_to(exception, flight, day) }
     }
 }
 
@@ -40,7 +40,7 @@ spec fn has_one_period_per_departure(season: Season, periods: [Period]) -> Bool 
   every period: Period {
     periods.count_of(period) == all_days().count(
       day => amended(season.schedules, season.exceptions, period.flight, day) is some(departure)
-        and belts.serves(period, day, departure, season.kinds, season.peak_dates)
+        and belt_periods.serves(period, day, departure, season.kinds, season.peak_dates)
     )
   }
 }
@@ -54,8 +54,12 @@ proof fn periods_are_the_departures(season: Season, periods: [Period]) {
   require can_be_planned(season), has_one_period_per_departure(season, periods)
 
   claim every period: Period {
-    periods.has(period)
-      == belts.is_period_of(period, departure_of(season, period), season.kinds, season.peak_dates)
+    periods.has(period) == belt_periods.is_period_of(
+      period,
+      departure_of(season, period),
+      season.kinds,
+      season.peak_dates,
+    )
   } by {
     prove all_days()[period.utc_day - calendar.first_day] == period.utc_day
     prove periods.has(period) == (periods.count_of(period) > 0)
@@ -64,9 +68,9 @@ proof fn periods_are_the_departures(season: Season, periods: [Period]) {
 
 // Naming belts changes no period. `plan` claims its pieces and peaks of the periods and shifts
 // alone.
-pub proof fn belts_change_no_period(named: Season, plain: Season, periods: [Period]) {
+pub proof fn named_belts_change_no_period(named: Season, plain: Season, periods: [Period]) {
   require plain.schedules == named.schedules.map(it => Schedule { ..it, belt: none })
-  require plain.exceptions == flights.without_belts(named.exceptions)
+  require plain.exceptions == flights.without_named_belts(named.exceptions)
   require plain.kinds == named.kinds, plain.peak_dates == named.peak_dates
 
   claim has_one_period_per_departure(named, periods) == has_one_period_per_departure(plain, periods)
@@ -76,7 +80,7 @@ pub proof fn belts_change_no_period(named: Season, plain: Season, periods: [Peri
         .map(it => Departure { ..it, belt: none })
       == amended(plain.schedules, plain.exceptions, flight, day)
   } by {
-    flights.belts_change_no_departure(named.schedules, named.exceptions, flight, day)
+    flights.named_belts_change_no_departure(named.schedules, named.exceptions, flight, day)
   }
 }
 
@@ -190,7 +194,9 @@ spec fn is_loading(season: Season, flight: Name, minute: Int) -> Bool {
     amended(season.schedules, season.exceptions, flight, day) is some(departure)
       and any kind in season.kinds {
         kind.name == departure.kind
-          and kind.closes_before < belts.local_minute(day, departure) - minute <= kind.opens_before
+          and kind.closes_before
+            < belt_periods.local_minute(day, departure) - minute
+            <= kind.opens_before
       }
   }
 }

@@ -1,5 +1,5 @@
 // The departures as they stand partway through the exceptions, seen as the periods that they need.
-import ./belts { Kind, Period, has_distinct_names, is_period_of, period_of }
+import ./belt_periods { Kind, Period, has_distinct_names, is_period_of, period_of }
 import ./calendar { Pattern }
 import ./flights { Exception, Flights, Name }
 

@@ -1,5 +1,5 @@
 // The departures that have no belt, which are tried again whenever an exception frees one.
-import ./belts { Period }
+import ./belt_periods { Period }
 import ./bookings { Bookings, can_take, fits_nowhere, is_settled, only_adds }
 import ./calendar { Day, Offset, minutes_per_day }
 import ./flights { Flights }

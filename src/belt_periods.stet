@@ -1,4 +1,4 @@
-// Converts departures in UTC into the local periods in which they need a belt.
+// Kinds of flight, and the local periods in which they make a departure need its belts.
 import ./calendar {
   Day, Pattern, Time, all_days, calendar_minutes, date, first_day, last_day, minutes_per_day,
 }

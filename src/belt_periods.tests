@@ -20,7 +20,7 @@ fn one_flight(utc_date: Str, departs: Str) -> Flights {
 }
 
 // 2027-08-01 is the one peak date.
-fn belt_for(utc_date: Str, departs: Str) -> Text {
+fn period_for(utc_date: Str, departs: Str) -> Text {
   periods = periods_of(one_flight(utc_date, departs), [wide()], [dates("2027-08-01", "2027-08-01")])
   periods
     .map(period => period.dated())
@@ -28,7 +28,7 @@ fn belt_for(utc_date: Str, departs: Str) -> Text {
     .join(", ")
 }
 
-test belt_for {
+test period_for {
   "2027-06-07", "08:00"   => "2027-06-07 09:00 11:40"
 
   // The belt opens on either side of local midnight.
@@ -53,5 +53,5 @@ test "a kind needs exactly one set of belt times" {
 
 test "a belt outside the calendar is refused" {
   (utc_date, departs) = each(("9999-12-31", "20:00"), ("0000-01-01", "22:59"))
-  expect belt_for(utc_date, departs) fails Problem.outside_calendar("EK1", on(utc_date))
+  expect period_for(utc_date, departs) fails Problem.outside_calendar("EK1", on(utc_date))
 }
