@@ -67,6 +67,13 @@ pub spec fn is_settled(booked: Bookings, period: Period) -> Bool {
 
 // Whether every period that had belts still has the same ones.
 pub spec fn only_adds(before: Bookings, after: Bookings) -> Bool {
+  // So a period that didn't fit somewhere still doesn't.
+  claim if result {
+    every period: Period, first: Size {
+      if can_take(after, period, first) { can_take(before, period, first) }
+    }
+  }
+
   after.hall == before.hall
     and every period, first in before.first_belts { after.first_belts.get(period) == first }
 }

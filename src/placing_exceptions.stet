@@ -1,7 +1,7 @@
 // The steps by which one exception changes the bookings.
 import ./belt_choice { book_named, place_group }
 import ./belt_periods { Period }
-import ./bookings { Bookings, clash, has_belts_for, is_settled, only_adds_from }
+import ./bookings { Bookings, can_take, clash, has_belts_for, is_settled, only_adds_from }
 import ./flights { Exception, Flights, applies_to }
 import ./halls { named_belt }
 import ./traffic { Traffic }
@@ -29,22 +29,34 @@ pub fn place_exception(
 
   (flight, dates) = (exception.flight(), exception.dates())
   gaps = release(edit booked, edit waiting, traffic.periods_on(flight, dates))
+  prove every period: Period {
+    if waiting.has(period) { not applies_to(exception, period.flight, period.utc_day) }
+  }
+
   traffic.amend(exception)
   group = traffic.periods_on(flight, dates)
   rebook(edit booked, group, gaps, traffic.departures)
 
+  spec rebooked = booked
+
   // Those that were waiting get what the exception's own departures have left of the gaps. Any of
   // its own that found no belt would find none now, so they join the list afterward.
   waiting.fill(edit booked, gaps, traffic.departures)
+  prove every period: Period, first: Size {
+    if can_take(booked, period, first) { can_take(rebooked, period, first) }
+  }
+
+  prove every period in group { is_settled(booked, period) }
   waiting.add(group, booked)
 }
 
 // Takes each period off its belts, or else off the waiting list, and returns the gaps that are
 // left.
 fn release(edit booked: Bookings, edit waiting: WaitingList, group: [Period]) -> List<Gap> {
-  proved require every period, _ in booked.first_belts { not waiting.has(period) }
+  proved require waiting.fits_only_in([], booked)
 
   claim is_released(old booked, booked, group, result)
+  claim waiting.fits_only_in(result, booked)
   claim every period: Period {
     waiting.has(period) == ((old waiting).has(period) and not group.has(period))
   }

@@ -1,7 +1,7 @@
 // The departures as they stand partway through the exceptions, seen as the periods that they need.
 import ./belt_periods { Kind, Period, has_distinct_names, is_period_of, period_of }
 import ./calendar { Pattern }
-import ./flights { Exception, Flights, Name }
+import ./flights { Exception, Flights, Name, applies_to }
 
 pub type Traffic {
   pub readonly departures: Flights,
@@ -16,7 +16,15 @@ pub fn Traffic.new(take departures: Flights, kinds: [Kind], peak_dates: [Pattern
   Traffic { departures, kinds, peak_dates }
 }
 
-pub fn Traffic.amend(edit self, exception: Exception) { @departures.amend(exception) }
+pub fn Traffic.amend(edit self, exception: Exception) {
+  claim every period: Period {
+    if not applies_to(exception, period.flight, period.utc_day) {
+      @has(period) == (old self).has(period)
+    }
+  }
+
+  @departures.amend(exception)
+}
 
 // Whether the period is one of the departures'. A departure has none while its kind is unlisted or
 // it's outside the calendar, which a later exception may still mend.

@@ -15,9 +15,17 @@ pub fn gap_of(period: Period, first: Size) -> Gap {
 }
 
 // Whether the period would need some of the gap, if its first belt were the one at `first`.
-pub spec fn needs(period: Period, first: Int, gap: Gap, clear_minutes: Int) -> Bool {
+spec fn needs(period: Period, first: Int, gap: Gap, clear_minutes: Int) -> Bool {
   max(first, gap.first) < min(first + period.belts, gap.end)
     and not are_apart(span_of(period), gap.span, clear_minutes)
+}
+
+spec fn needs_a_gap(period: Period, gaps: [Gap], booked: Bookings) -> Bool {
+  every first: Size {
+    if can_take(booked, period, first) {
+      any gap in gaps { needs(period, first, gap, booked.hall.clear_minutes) }
+    }
+  }
 }
 
 // Periods are kept by the day on which they open, each day's in the order in which they're tried.
@@ -43,6 +51,15 @@ pub spec fn WaitingList.is_up_to_date(self, booked: Bookings, traffic: Traffic) 
       and if @has(period) {
         not booked.first_belts.has(period) and fits_nowhere(booked, period)
       }
+  }
+}
+
+// Whether the periods on the list have no belts, and fit nowhere that doesn't need one of the gaps.
+pub spec fn WaitingList.fits_only_in(self, gaps: [Gap], booked: Bookings) -> Bool {
+  every period: Period {
+    if @has(period) {
+      not booked.first_belts.has(period) and needs_a_gap(period, gaps, booked)
+    }
   }
 }
 
@@ -84,15 +101,7 @@ pub fn WaitingList.remove(edit self, period: Period) {
 // Gives belts to the periods that now fit, one at a time. None fitted before these gaps opened, so
 // it's enough to look at the periods near them.
 pub fn WaitingList.fill(edit self, edit booked: Bookings, gaps: [Gap], departures: Flights) {
-  proved require every period: Period {
-    if @has(period) { not booked.first_belts.has(period) }
-  }
-
-  proved require every period: Period, first: Size {
-    if @has(period) and can_take(booked, period, first) {
-      any gap in gaps { needs(period, first, gap, booked.hall.clear_minutes) }
-    }
-  }
+  proved require @fits_only_in(gaps, booked)
 
   claim only_adds(old booked, booked)
   claim every period: Period {
@@ -176,13 +185,7 @@ fn place_in_gaps(
   gaps: [Gap],
   departures: Flights,
 ) -> List<Period> {
-  proved require every period in periods {
-    every first: Size {
-      if can_take(booked, period, first) {
-        any gap in gaps { needs(period, first, gap, booked.hall.clear_minutes) }
-      }
-    }
-  }
+  proved require every period in periods { needs_a_gap(period, gaps, booked) }
 
   claim only_adds(old booked, booked)
   claim every period in result { periods.has(period) }
