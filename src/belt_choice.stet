@@ -7,7 +7,7 @@ import ./timelines { Timeline, span_of }
 
 // Gives each period its named belt if it fits there, in order, and returns the others.
 pub fn book_named(edit booked: Bookings, group: [Period], departures: Flights) -> List<Period> {
-  claim booked.hall == old booked.hall
+  claim only_adds_from(old booked, booked, group)
   claim every period in result { group.has(period) }
   claim every period: Period {
     booked.first_belts.get(period) == (old booked).first_belts.get(period)

@@ -1,7 +1,7 @@
 // The steps by which one exception changes the bookings.
 import ./belt_choice { book_named, place_group }
 import ./belt_periods { Period }
-import ./bookings { Bookings, can_take, clash, has_belts_for, is_settled, only_adds_from }
+import ./bookings { Bookings, clash, has_belts_for, is_settled, only_adds_from }
 import ./flights { Exception, Flights, applies_to }
 import ./halls { named_belt }
 import ./traffic { Traffic }
@@ -29,24 +29,13 @@ pub fn place_exception(
 
   (flight, dates) = (exception.flight(), exception.dates())
   gaps = release(edit booked, edit waiting, traffic.periods_on(flight, dates))
-  prove every period: Period {
-    if waiting.has(period) { not applies_to(exception, period.flight, period.utc_day) }
-  }
-
   traffic.amend(exception)
   group = traffic.periods_on(flight, dates)
   rebook(edit booked, group, gaps, traffic.departures)
 
-  spec rebooked = booked
-
   // Those that were waiting get what the exception's own departures have left of the gaps. Any of
   // its own that found no belt would find none now, so they join the list afterward.
   waiting.fill(edit booked, gaps, traffic.departures)
-  prove every period: Period, first: Size {
-    if can_take(booked, period, first) { can_take(rebooked, period, first) }
-  }
-
-  prove every period in group { is_settled(booked, period) }
   waiting.add(group, booked)
 }
 

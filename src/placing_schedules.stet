@@ -1,7 +1,7 @@
 // The order in which the schedules get their belts, before any exception.
 import ./belt_choice { book_named, is_in, place_groups }
 import ./belt_periods { Period }
-import ./bookings { Bookings, clash, has_belts_for, only_adds }
+import ./bookings { Bookings, clash, has_belts_for }
 import ./flights { Schedule }
 import ./halls { named_belt }
 import ./traffic { Traffic }
@@ -63,10 +63,10 @@ fn book_named_belts(
 
   var ahead = List<List<Period>>(), behind = List<List<Period>>()
   for done, schedule in schedules {
-    invariant booked.hall == old booked.hall
     invariant every count in 0..=done { honors_named_belts(booked, schedules[..count], traffic) }
     invariant every period, first in booked.first_belts {
-      named_belt(booked.hall, traffic.departures, period) == first
+      is_listed(period, schedules[..done], traffic)
+        and named_belt(booked.hall, traffic.departures, period) == first
     }
 
     invariant every period: Period {
@@ -75,15 +75,7 @@ fn book_named_belts(
     }
 
     group = traffic.periods_on(schedule.flight, schedule.dates)
-    spec before = booked
     left = book_named(edit booked, group, traffic.departures)
-    prove only_adds(before, booked)
-    prove every period, first in booked.first_belts {
-      is_listed(period, schedules[..done + 1], traffic)
-        and named_belt(booked.hall, traffic.departures, period) == first
-    }
-
-    prove honors_named_belts(booked, schedules[..done + 1], traffic)
     if schedule.belt is not none { ahead.push(left) } else { behind.push(left) }
   }
 

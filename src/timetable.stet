@@ -188,7 +188,6 @@ fn fold_pieces(take loads: List<Load>, roster: Roster) -> List<Repeating<Piece>>
   claim is_compact(result)
 
   starts = Map.of_pairs(roster.shifts.map(shift => (shift.name, shift.starts.minutes)))
-  prove every load in loads { starts.has(load.value.shift) }
   patterns = fold(shifts.dated_pieces(loads))
   prove every it in patterns { times_cut(old loads, it.dates.first, it.value) > 0 }
 

@@ -103,15 +103,7 @@ pub fn WaitingList.remove(edit self, period: Period) {
 pub fn WaitingList.fill(edit self, edit booked: Bookings, gaps: [Gap], departures: Flights) {
   proved require @fits_only_in(gaps, booked)
 
-  claim only_adds(old booked, booked)
-  claim every period: Period {
-    if (old self).has(period) {
-      @has(period) != booked.first_belts.has(period)
-    } else {
-      not @has(period) and booked.first_belts.has(period) == (old booked).first_belts.has(period)
-    }
-  }
-
+  claim only_leaves_for_belts(old self, self, old booked, booked)
   claim every period: Period {
     if @has(period) { fits_nowhere(booked, period) }
   }
@@ -119,19 +111,7 @@ pub fn WaitingList.fill(edit self, edit booked: Bookings, gaps: [Gap], departure
   gaps_by_day = @gaps_by_day(gaps, booked.hall.clear_minutes)
   days = gaps_by_day.keys().sorted()
   for done, day in days {
-    invariant only_adds(old booked, booked)
-    invariant every period: Period {
-      if (old self).has(period) {
-        @has(period) != booked.first_belts.has(period)
-      } else {
-        not @has(period) and booked.first_belts.has(period) == (old booked).first_belts.has(period)
-      }
-    }
-
-    invariant every period: Period, first: Size {
-      if can_take(booked, period, first) { can_take(old booked, period, first) }
-    }
-
+    invariant only_leaves_for_belts(old self, self, old booked, booked)
     invariant every period: Period {
       if @has(period) and days[..done].has(day_of(period.opens)) { fits_nowhere(booked, period) }
     }
@@ -145,6 +125,22 @@ pub fn WaitingList.fill(edit self, edit booked: Bookings, gaps: [Gap], departure
       }
 
       @remove(period)
+    }
+  }
+}
+
+// Whether the only difference is that some periods have left the list, and have belts.
+spec fn only_leaves_for_belts(
+  was: WaitingList,
+  now: WaitingList,
+  before: Bookings,
+  after: Bookings,
+) -> Bool {
+  only_adds(before, after) and every period: Period {
+    if was.has(period) {
+      now.has(period) != after.first_belts.has(period)
+    } else {
+      not now.has(period) and after.first_belts.has(period) == before.first_belts.has(period)
     }
   }
 }
@@ -196,13 +192,8 @@ fn place_in_gaps(
   claim every period in periods { is_settled(booked, period) }
 
   var placed = List<Period>()
-  for done, period in periods {
+  for period in periods {
     invariant only_adds(old booked, booked)
-    invariant every other: Period, first: Size {
-      if can_take(booked, other, first) { can_take(old booked, other, first) }
-    }
-
-    invariant every tried in periods[..done] { is_settled(booked, tried) }
 
     if gaps.any(gap => fits_in(booked, period, gap))
         and place_alone(edit booked, period, departures) {
