@@ -1,3 +1,4 @@
+import ./june_week { canceled }
 import ./samples { at, dates, on }
 
 // On 7, 9, 11, 14, 16 and 18 June.
@@ -17,13 +18,9 @@ fn listing(flights: Flights, flight: Str) -> List<Text> {
   })
 }
 
-fn cancel(flight: Name, on_dates: Pattern) -> Exception {
-  :cancel(Cancellation { flight, dates: on_dates })
-}
-
 test "a cancellation removes only its flight, on its dates and weekdays" {
   paris = Schedule { ..london(), flight: "EK2" }
-  flights = Flights([london(), paris], [cancel("EK1", dates("2027-06-08", "2027-06-16", "13"))])
+  flights = Flights([london(), paris], [canceled("EK1", dates("2027-06-08", "2027-06-16", "13"))])
   expect listing(flights, "EK1") == ["7 21:30 wide", "11 21:30 wide", "18 21:30 wide"]
   expect listing(flights, "EK2").size == 6
 }
@@ -54,7 +51,7 @@ test "changes apply in order, keep what they leave out, and add no departure" {
 
 test "a canceled date can be added again" {
   back = Schedule { ..london(), dates: dates("2027-06-09", "2027-06-10"), departs: at("08:00") }
-  flights = Flights([london()], [cancel("EK1", london().dates), :add(back)])
+  flights = Flights([london()], [canceled("EK1", london().dates), :add(back)])
   expect listing(flights, "EK1") == ["9 08:00 wide", "10 08:00 wide"]
 }
 
@@ -67,7 +64,7 @@ test "a flight can't have two departures for one date" {
 test "an exception that matches no departure is refused" {
   (flight, on_dates) = each(("EK1", dates("2027-06-08", "2027-06-08")), ("EK01", london().dates))
   exception =
-    each(cancel(flight, on_dates), :change(Change { flight, dates: on_dates, kind: "narrow" }))
+    each(canceled(flight, on_dates), :change(Change { flight, dates: on_dates, kind: "narrow" }))
   expect Flights([london()], [exception]) fails Problem.no_departure(flight, on_dates)
 }
 

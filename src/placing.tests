@@ -1,54 +1,14 @@
 // Unless a test says otherwise, flights are daily from Monday 7 June 2027 to the 13th.
 import ./calendar { date }
-import ./flights { Cancellation, Change, Name }
+import ./flights { Change }
 import ./halls { Belt }
+import ./june_week {
+  canceled, changed_belt, changed_kind, changed_time, daily, june, missed_rows, on_belt,
+  plain_belts, rows, week,
+}
 import ./repeats { Repeating, expand }
-import ./report
 import ./samples { at, dates }
-import ./shifts { Shift }
 import ./timetable { Season, plan }
-
-fn june(first: Int, last: Int) -> Pattern {
-  dates("2027-06-{first.zero_pad(2)}", "2027-06-{last.zero_pad(2)}")
-}
-
-// At 08:00 UTC, the period is from 09:00 to 12:00.
-fn daily(flight: Name, departs: Str = "08:00", kind: Name = "wide") -> Schedule {
-  Schedule { flight, dates: june(7, 13), kind, departs: at(departs) }
-}
-
-fn plain_belts(count: Size) -> List<Belt> { List.filled_by(count, i => Belt { name: "B{i + 1}" }) }
-
-fn week(take schedules: List<Schedule>, take hall_belts: List<Belt> = plain_belts(3)) -> Season {
-  Season {
-    schedules,
-    kinds: [
-      Kind { name: "wide", opens_before: 180, peak_opens_before: 240 },
-      Kind { name: "a380", opens_before: 180, belts: 2 },
-    ],
-    shifts: [Shift { name: "day", starts: at("06:00") }],
-    hall: Hall { clear_minutes: 15, belts: hall_belts },
-  }
-}
-
-// Each value of the two tables, with its days of the month. A dash stands for no belt.
-fn rows(season: Season) -> List<Text> {
-  planned = plan(season)
-  var days = Map<Text, List<Text>>()
-  for it in expand(planned.belt_plan else panic("there's a hall")) {
-    row = "{it.value.belt} {it.value.flight} {it.value.opens} {it.value.closes}"
-    days.get_or_insert(row, []).push("{date(it.day).day}")
-  }
-
-  for it in expand(planned.unplaced else panic("there's a hall")) {
-    row = "- {it.value.flight} {it.value.opens} {it.value.closes}"
-    days.get_or_insert(row, []).push("{date(it.day).day}")
-  }
-
-  days.map(
-    (row, listed) => "{row}: {listed.join(" ")}".replace(": 7 8 9 10 11 12 13", ": all week")
-  )
-}
 
 test "two flights share a belt if they leave the clearing time between them" {
   season = week([daily("EK1"), daily("EK2", "11:15")])
@@ -117,24 +77,16 @@ test "without a hall, there's neither table" {
   expect planned.belt_plan is none and planned.unplaced is none
 }
 
-fn retimed(flight: Name, on_dates: Pattern, departs: Str) -> Exception {
-  :change(Change { flight, dates: on_dates, departs: at(departs) })
-}
-
-fn swapped(flight: Name, on_dates: Pattern, kind: Name) -> Exception {
-  :change(Change { flight, dates: on_dates, kind })
-}
-
 test "a changed departure keeps its first belt if it fits, and otherwise moves alone" {
   var season = week([daily("EK1"), daily("EK2", "11:15")])
   (usual, second) = ("B1 EK1 09:00 12:00: 7 8 10 11 12 13", "B1 EK2 12:15 15:15: all week")
-  season.exceptions.push(retimed("EK1", june(9, 9), "08:30"))
+  season.exceptions.push(changed_time("EK1", june(9, 9), "08:30"))
   expect rows(season) == [usual, second, "B2 EK1 09:30 12:30: 9"]
 
-  season.exceptions.push(retimed("EK1", june(9, 9), "08:00"))
+  season.exceptions.push(changed_time("EK1", june(9, 9), "08:00"))
   expect rows(season) == [usual, second, "B2 EK1 09:00 12:00: 9"]
 
-  season.exceptions = [swapped("EK1", june(9, 9), "a380")]
+  season.exceptions = [changed_kind("EK1", june(9, 9), "a380")]
   expect rows(season) == ["B1 EK1 09:00 12:00: all week", second, "B2 EK1 09:00 12:00: 9"]
 
   // The times are the same, so the second belt splits no pattern.
@@ -144,34 +96,33 @@ test "a changed departure keeps its first belt if it fits, and otherwise moves a
 
 test "a delay past midnight that has its +1 keeps its belt" {
   var season = week([daily("EK1", "23:30")])
-  season.exceptions = [retimed("EK1", june(9, 9), "00:15+1")]
+  season.exceptions = [changed_time("EK1", june(9, 9), "00:15+1")]
   expect rows(season) == ["B1 EK1 00:30 03:30: 8 9 11 12 13 14", "B1 EK1 01:15 04:15: 10"]
-}
-
-fn canceled(flight: Name, on_dates: Pattern) -> Exception {
-  :cancel(Cancellation { flight, dates: on_dates })
 }
 
 test "a departure may move by 12 hours, or further in steps, with a +1, or by being added again" {
   var season = week([daily("EK1")])
   usual = "B1 EK1 09:00 12:00: 7 8 10 11 12 13"
-  season.exceptions = [retimed("EK1", june(9, 9), "20:00")]
+  season.exceptions = [changed_time("EK1", june(9, 9), "20:00")]
   expect rows(season) == [usual, "B1 EK1 21:00 00:00+1: 9"]
 
-  season.exceptions.push(retimed("EK1", june(9, 9), "20:01"))
+  season.exceptions.push(changed_time("EK1", june(9, 9), "20:01"))
   expect rows(season) == [usual, "B1 EK1 21:01 00:01+1: 9"]
 
   again = Schedule { ..daily("EK1", "20:01"), dates: june(9, 9) }
   season.exceptions = [canceled("EK1", june(9, 9)), :add(again)]
   expect rows(season) == [usual, "B1 EK1 21:01 00:01+1: 9"]
 
-  season.exceptions = [retimed("EK1", june(9, 9), "08:00+1")]
+  season.exceptions = [changed_time("EK1", june(9, 9), "08:00+1")]
   expect rows(season) == [usual, "B2 EK1 09:00 12:00: 10"]
 }
 
 test "two flights that swap their times both have the belt" {
   var season = week([daily("EK1"), daily("EK2", "14:00")], plain_belts(1))
-  season.exceptions = [retimed("EK1", june(9, 9), "14:00"), retimed("EK2", june(9, 9), "08:00")]
+  season.exceptions = [
+    changed_time("EK1", june(9, 9), "14:00"),
+    changed_time("EK2", june(9, 9), "08:00"),
+  ]
   expect rows(season) == [
     "B1 EK1 09:00 12:00: 7 8 10 11 12 13",
     "B1 EK2 09:00 12:00: 9",
@@ -190,7 +141,7 @@ test "a freed belt goes to a departure that has none, before any later exception
   ]
   expect rows(season) == filled
 
-  season.exceptions.push(swapped("EK2", june(7, 13), "wide"))
+  season.exceptions.push(changed_kind("EK2", june(7, 13), "wide"))
   expect rows(season) == filled
 
   season.exceptions[1] = :add(Schedule { ..daily("EK3"), dates: june(9, 9) })
@@ -228,14 +179,14 @@ test "a departure without a belt takes its named one if that's freed, or else th
 
 test "a departure holds no belt while its kind is unlisted" {
   var season = week([daily("EK1", kind: "unknown"), daily("EK2")])
-  season.exceptions = [swapped("EK1", june(7, 13), "wide")]
+  season.exceptions = [changed_kind("EK1", june(7, 13), "wide")]
   expect rows(season) == ["B1 EK2 09:00 12:00: all week", "B2 EK1 09:00 12:00: all week"]
 
   // Nor does it return to the belt that it had before that.
   season.exceptions += [
-    swapped("EK1", june(9, 9), "unknown"),
-    :cancel(Cancellation { flight: "EK2", dates: june(7, 13) }),
-    swapped("EK1", june(7, 13), "wide"),
+    changed_kind("EK1", june(9, 9), "unknown"),
+    canceled("EK2", june(7, 13)),
+    changed_kind("EK1", june(7, 13), "wide"),
   ]
   expect rows(season) == ["B1 EK1 09:00 12:00: 9", "B2 EK1 09:00 12:00: 7 8 10 11 12 13"]
 }
@@ -244,13 +195,13 @@ test "a departure holds no belt while it's outside the calendar" {
   last_date = dates("9999-12-31", "9999-12-31")
   var season = week([daily("EK1", "20:00"), daily("EK2", "19:00")])
   for edit schedule in season.schedules { schedule.dates = last_date }
-  season.exceptions = [retimed("EK1", last_date, "19:59")]
+  season.exceptions = [changed_time("EK1", last_date, "19:59")]
   expect rows(season) == ["B1 EK2 20:00 23:00: 31", "B2 EK1 20:59 23:59: 31"]
 }
 
 test "two departures of a flight at one time are both listed" {
   var season = week([Schedule { ..daily("EK1"), dates: june(7, 8) }], plain_belts(1))
-  season.exceptions = [retimed("EK1", june(7, 7), "08:00+1")]
+  season.exceptions = [changed_time("EK1", june(7, 7), "08:00+1")]
   expect rows(season) == ["B1 EK1 09:00 12:00: 8", "- EK1 09:00 12:00: 8"]
 }
 
@@ -258,16 +209,8 @@ test "a change takes its departures by the dates they're listed under, whichever
   later = Schedule { ..daily("EK1"), dates: june(8, 8) }
   earlier = Schedule { ..daily("EK1", "09:00+1"), dates: june(7, 7) }
   var season = week([later, earlier])
-  season.exceptions = [swapped("EK1", june(7, 8), "a380")]
+  season.exceptions = [changed_kind("EK1", june(7, 8), "a380")]
   expect rows(season) == ["B2 EK1 10:00 13:00: 8", "B3 EK1 10:00 13:00: 8", "- EK1 09:00 12:00: 8"]
-}
-
-fn on_belt(flight: Name, belt: Name, kind: Name = "wide") -> Schedule {
-  Schedule { ..daily(flight, kind: kind), belt }
-}
-
-fn moved(flight: Name, on_dates: Pattern, belt: Name) -> Exception {
-  :change(Change { flight, dates: on_dates, belt })
 }
 
 test "a schedule takes the belt that it names" {
@@ -298,7 +241,7 @@ test "a named belt is the first of those that a departure takes" {
 test "a change may name a belt, alone or with a time or a kind" {
   var season = week([daily("EK1")])
   usual = "B1 EK1 09:00 12:00: 7 8 10 11 12 13"
-  season.exceptions = [moved("EK1", june(9, 9), "B3")]
+  season.exceptions = [changed_belt("EK1", june(9, 9), "B3")]
   expect rows(season) == [usual, "B3 EK1 09:00 12:00: 9"]
   expect plan(season).periods.size == 1
 
@@ -313,24 +256,24 @@ test "a change may name a belt, alone or with a time or a kind" {
 test "a changed departure stays on its named belt, and an addition takes its own" {
   var season = week([on_belt("EK1", "B3")])
   extra = Schedule { ..daily("EK3", "14:00"), dates: june(9, 9), belt: "B2" }
-  season.exceptions = [retimed("EK1", june(9, 9), "08:30"), :add(extra)]
+  season.exceptions = [changed_time("EK1", june(9, 9), "08:30"), :add(extra)]
   expect rows(season)
     == ["B2 EK3 15:00 18:00: 9", "B3 EK1 09:00 12:00: 7 8 10 11 12 13", "B3 EK1 09:30 12:30: 9"]
 }
 
 test "a change names a belt by the UTC date of the departure" {
   var season = week([daily("EK1", "23:30")])
-  season.exceptions = [moved("EK1", june(9, 9), "B2")]
+  season.exceptions = [changed_belt("EK1", june(9, 9), "B2")]
   expect rows(season) == ["B1 EK1 00:30 03:30: 8 9 11 12 13 14", "B2 EK1 00:30 03:30: 10"]
 }
 
 test "a later change with no belt moves a departure off its named belt if it must, and back if it can" {
   var season = week([on_belt("EK1", "B3"), Schedule { ..daily("EK2", "11:15"), belt: "B3" }])
   second = "B3 EK2 12:15 15:15: all week"
-  season.exceptions = [retimed("EK1", june(9, 9), "08:30")]
+  season.exceptions = [changed_time("EK1", june(9, 9), "08:30")]
   expect rows(season) == ["B1 EK1 09:30 12:30: 9", "B3 EK1 09:00 12:00: 7 8 10 11 12 13", second]
 
-  season.exceptions.push(retimed("EK1", june(9, 9), "08:00"))
+  season.exceptions.push(changed_time("EK1", june(9, 9), "08:00"))
   expect rows(season) == ["B3 EK1 09:00 12:00: all week", second]
 }
 
@@ -365,7 +308,7 @@ test "a named belt isn't used while it's closed, for a kind that it doesn't serv
 test "an exception that names a belt in use moves no other flight" {
   var season = week([daily("EK1"), on_belt("EK2", "B3")])
   unmoved: List<Text> = ["B1 EK1 09:00 12:00: all week", "B3 EK2 09:00 12:00: all week"]
-  season.exceptions = [moved("EK2", june(9, 9), "B1")]
+  season.exceptions = [changed_belt("EK2", june(9, 9), "B1")]
   expect rows(season) == unmoved
 
   season.exceptions = [:add(on_belt("EK3", "B1")), :add(on_belt("EK4", "B1"))]
@@ -375,17 +318,17 @@ test "an exception that names a belt in use moves no other flight" {
 
 test "a belt that's named while the kind is unlisted is remembered" {
   var season = week([on_belt("EK1", "B3", "tba")])
-  season.exceptions = [swapped("EK1", june(7, 13), "wide")]
+  season.exceptions = [changed_kind("EK1", june(7, 13), "wide")]
   expect rows(season) == ["B3 EK1 09:00 12:00: all week"]
 }
 
 test "a departure returns to its named belt when its kind fits there again" {
   var season = week([on_belt("EK1", "B3")])
-  season.exceptions = [swapped("EK1", june(9, 9), "a380")]
+  season.exceptions = [changed_kind("EK1", june(9, 9), "a380")]
   expect rows(season)
     == ["B1 EK1 09:00 12:00: 9", "B2 EK1 09:00 12:00: 9", "B3 EK1 09:00 12:00: 7 8 10 11 12 13"]
 
-  season.exceptions.push(swapped("EK1", june(9, 9), "wide"))
+  season.exceptions.push(changed_kind("EK1", june(9, 9), "wide"))
   expect rows(season) == ["B3 EK1 09:00 12:00: all week"]
 }
 
@@ -398,21 +341,14 @@ test "a named belt ends when its departure is canceled" {
   expect rows(season) == ["B1 EK1 09:00 12:00: 9", "B3 EK1 09:00 12:00: 7 8 10 11 12 13"]
 }
 
-// The printed rows of "Not on the named belt", or none if there's no such table.
-fn missed(season: Season, layout: report.Rows = :patterns) -> List<Text>? {
-  printed = report.tables(plan(season), layout)
-  last_table = try printed.cut_text("\n\nNot on the named belt\n").1
-  last_table.lines()[1..].map(row => row.words().list().join(" "))
-}
-
 const just_the_ninth = "2027-06-09 2027-06-09 ..3...."
 const all_week = "2027-06-07 2027-06-13 1234567"
 
 test "two flights that can't swap their belts are both listed, under the belts that they named" {
   var season = week([daily("EK1"), daily("EK2")])
-  season.exceptions = [moved("EK1", june(9, 9), "B2"), moved("EK2", june(9, 9), "B1")]
+  season.exceptions = [changed_belt("EK1", june(9, 9), "B2"), changed_belt("EK2", june(9, 9), "B1")]
   expect rows(season) == ["B1 EK1 09:00 12:00: all week", "B2 EK2 09:00 12:00: all week"]
-  expect missed(season)
+  expect missed_rows(season)
     == ["{just_the_ninth} B1 EK2 09:00 12:00", "{just_the_ninth} B2 EK1 09:00 12:00"]
 }
 
@@ -420,45 +356,49 @@ test "a flight that lost its named belt to one that's then canceled is listed" {
   var season = week([on_belt("EK1", "B3"), on_belt("EK2", "B3")])
   season.exceptions = [canceled("EK1", june(7, 13))]
   expect rows(season) == ["B1 EK2 09:00 12:00: all week"]
-  expect missed(season) == ["{all_week} B3 EK2 09:00 12:00"]
+  expect missed_rows(season) == ["{all_week} B3 EK2 09:00 12:00"]
 }
 
 test "a departure that misses its named belt is listed once, however many belts it takes" {
   season = week([on_belt("EK1", "B3", "a380")])
-  expect missed(season) == ["{all_week} B3 EK1 09:00 12:00"]
-  expect missed(season, :dates) == june(7, 13).days().map(day => "{date(day)} B3 EK1 09:00 12:00")
+  expect missed_rows(season) == ["{all_week} B3 EK1 09:00 12:00"]
+  expect missed_rows(season, :dates)
+    == june(7, 13).days().map(day => "{date(day)} B3 EK1 09:00 12:00")
 
   // Holding it as its second belt isn't enough.
-  expect missed(week([on_belt("EK1", "B2", "a380")], plain_belts(2)))
+  expect missed_rows(week([on_belt("EK1", "B2", "a380")], plain_belts(2)))
     == ["{all_week} B2 EK1 09:00 12:00"]
 }
 
 test "a departure that names a belt and gets none is in both tables" {
   season = week([on_belt("EK1", "B1"), on_belt("EK2", "B1")], plain_belts(1))
   expect rows(season) == ["B1 EK1 09:00 12:00: all week", "- EK2 09:00 12:00: all week"]
-  expect missed(season) == ["{all_week} B1 EK2 09:00 12:00"]
+  expect missed_rows(season) == ["{all_week} B1 EK2 09:00 12:00"]
 }
 
 test "the table is there only while a departure is off its named belt" {
   var season = week([on_belt("EK1", "B3")])
-  expect missed(season) is none and missed(season, :dates) is none
+  expect missed_rows(season) is none and missed_rows(season, :dates) is none
 
-  season.exceptions = [swapped("EK1", june(9, 9), "a380")]
-  expect missed(season) == ["{just_the_ninth} B3 EK1 09:00 12:00"]
+  season.exceptions = [changed_kind("EK1", june(9, 9), "a380")]
+  expect missed_rows(season) == ["{just_the_ninth} B3 EK1 09:00 12:00"]
 
-  season.exceptions.push(swapped("EK1", june(9, 9), "wide"))
-  expect missed(season) is none
+  season.exceptions.push(changed_kind("EK1", june(9, 9), "wide"))
+  expect missed_rows(season) is none
 
   season.exceptions = [
     canceled("EK1", june(9, 9)),
     :add(Schedule { ..daily("EK1"), dates: june(9, 9) }),
   ]
-  expect missed(season) is none
+  expect missed_rows(season) is none
 }
 
 test "a third flight that's waiting takes a belt that two others were about to swap" {
   var season = week([daily("EK1"), daily("EK2", "14:00"), daily("EK3")], plain_belts(1))
-  season.exceptions = [retimed("EK1", june(9, 9), "14:00"), retimed("EK2", june(9, 9), "08:00")]
+  season.exceptions = [
+    changed_time("EK1", june(9, 9), "14:00"),
+    changed_time("EK2", june(9, 9), "08:00"),
+  ]
   expect rows(season) == [
     "B1 EK1 09:00 12:00: 7 8 10 11 12 13",
     "B1 EK3 09:00 12:00: 9",
@@ -471,9 +411,9 @@ test "a third flight that's waiting takes a belt that two others were about to s
 
 test "a departure on another belt returns to its freed named belt only when it's changed" {
   var season = week([on_belt("EK1", "B3"), on_belt("EK2", "B3")])
-  season.exceptions = [canceled("EK1", june(7, 13)), swapped("EK2", june(9, 9), "wide")]
+  season.exceptions = [canceled("EK1", june(7, 13)), changed_kind("EK2", june(9, 9), "wide")]
   expect rows(season) == ["B1 EK2 09:00 12:00: 7 8 10 11 12 13", "B3 EK2 09:00 12:00: 9"]
-  expect missed(season) == ["2027-06-07 2027-06-13 12.4567 B3 EK2 09:00 12:00"]
+  expect missed_rows(season) == ["2027-06-07 2027-06-13 12.4567 B3 EK2 09:00 12:00"]
 }
 
 test "a freed belt goes to a departure of the day before, which only lacked the clearing time" {
@@ -495,7 +435,7 @@ test "a schedule goes ahead of the others even if its named belt can never fit" 
     "B2 EK2 09:00 12:00: all week",
     "- EK1 09:00 12:00: all week",
   ]
-  expect missed(season) == ["{all_week} B2 EK2 09:00 12:00"]
+  expect missed_rows(season) == ["{all_week} B2 EK2 09:00 12:00"]
 }
 
 test "missed belts are listed in the hall's order, and not by name" {
@@ -510,7 +450,7 @@ test "missed belts are listed in the hall's order, and not by name" {
     "B1 EK1 09:00 12:00: all week",
     "- EK4 09:00 12:00: all week",
   ]
-  expect missed(season) == ["{all_week} B3 EK4 09:00 12:00", "{all_week} B1 EK2 09:00 12:00"]
+  expect missed_rows(season) == ["{all_week} B3 EK4 09:00 12:00", "{all_week} B1 EK2 09:00 12:00"]
 }
 
 test "of two mistakes, an exception's is reported before a kind's, and after a belt's" {

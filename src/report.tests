@@ -1,33 +1,49 @@
 import json
 import random
-import ./belt_periods { Kind }
-import ./flights { Name, Schedule }
-import ./halls { Belt, Hall }
-import ./samples { at, dates }
-import ./shifts { Shift }
-import ./timetable { Season, plan }
+import ./flights { Name }
+import ./halls { Belt }
+import ./june_week { on_belt, week }
+import ./timetable { plan }
 
 // Both flights name the only belt, so that every table has a row.
-fn planned(second_flight: Name = "3L101", shift: Name = "day", belt: Name = "B1") -> Timetable {
-  first = Schedule {
-    flight: "201",
-    dates: dates("2027-06-07", "2027-06-13"),
-    kind: "wide",
-    departs: at("08:00"),
-    belt,
-  }
+fn with_names(second_flight: Name = "3L101", shift: Name = "day", belt: Name = "B1") -> Timetable {
+  var season = week([on_belt("201", belt), on_belt(second_flight, belt)], [Belt { name: belt }])
+  season.shifts[0].name = shift
+  plan(season)
+}
 
-  plan(Season {
-    schedules: [first, Schedule { ..first, flight: second_flight }],
-    kinds: [Kind { name: "wide", opens_before: 180 }],
-    shifts: [Shift { name: shift, starts: at("06:00") }],
-    hall: Hall { belts: [Belt { name: belt }] },
-  })
+// A row of X's that's as wide as the name. The width is that of the padding that `format_table`
+// puts under the name, and isn't from `display_width`, so that the test doesn't measure as
+// `section` does.
+fn latin_twin(name: Name) -> Text {
+  padded = unicode.format_table([[name, "|"], ["", "|"]], []).lines()[1]
+  padded.trim_suffix("  |").replace(" ", "X")
+}
+
+// Expects the tables to be those of the name's Latin twin, with `shown` in its place. The columns
+// then line up just as they do for plain letters.
+fn expect_printed_as(name: Name, shown: Str) {
+  twin = latin_twin(name)
+  for (timetable, latin) in [
+    (with_names(shift: name, belt: name), with_names(shift: twin, belt: twin)),
+    (with_names(name), with_names(twin)),
+  ] {
+    for rows in Rows.all {
+      expect tables(timetable, rows) == tables(latin, rows).replace(twin, shown)
+    }
+  }
+}
+
+const right_to_left = [(0x0590, 0x08ff), (0xfb1d, 0xfdff), (0xfe70, 0xfefc)]
+
+fn expect_marked_if_needed(name: Name) {
+  needs_marks = name.chars.any(char => right_to_left.any(((low, high)) => low <= Int(char) <= high))
+  expect_printed_as(name, if needs_marks { "\u{200e}{name}\u{200e}" } else { name })
 }
 
 test "an Arabic name is printed between left-to-right marks, and has none in JSON" {
   (shift, belt) = ("صباح", "حزام 1")
-  timetable = planned(shift: shift, belt: belt)
+  timetable = with_names(shift: shift, belt: belt)
   for (rows, days) in [
     (Rows.patterns, "2027-06-07  2027-06-13  1234567"),
     (Rows.dates, "2027-06-09"),
@@ -44,30 +60,7 @@ test "an Arabic name is printed between left-to-right marks, and has none in JSO
 }
 
 test "a name with an accent gets no marks" {
-  expect not tables(planned("É1"), each(Rows.all)).contains("\u{200e}")
-}
-
-// Expects the tables to be those of a Latin name that's just as wide, with `shown` in its place.
-fn expect_printed_as(name: Name, shown: Str) {
-  underline = unicode.format_table([[name, "|"], ["", "|"]], [])
-    .lines()[1]
-    .trim_suffix("  |")
-    .replace(" ", "X")
-  for (timetable, latin) in [
-    (planned(shift: name, belt: name), planned(shift: underline, belt: underline)),
-    (planned(name), planned(underline)),
-  ] {
-    for rows in Rows.all {
-      expect tables(timetable, rows) == tables(latin, rows).replace(underline, shown)
-    }
-  }
-}
-
-const right_to_left = [(0x0590, 0x08ff), (0xfb1d, 0xfdff), (0xfe70, 0xfefc)]
-
-fn expect_marked_if_needed(name: Name) {
-  needs_marks = name.chars.any(char => right_to_left.any(((low, high)) => low <= Int(char) <= high))
-  expect_printed_as(name, if needs_marks { "\u{200e}{name}\u{200e}" } else { name })
+  expect not tables(with_names("É1"), each(Rows.all)).contains("\u{200e}")
 }
 
 test "every character in and around the right-to-left ranges is marked just if it's in one" {
