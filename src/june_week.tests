@@ -19,7 +19,7 @@ pub fn daily(flight: Name, departs: Str = "08:00", kind: Name = "wide") -> Sched
   Schedule { flight, dates: june(7, 13), kind, departs: at(departs) }
 }
 
-pub fn on_belt(flight: Name, belt: Name, kind: Name = "wide") -> Schedule {
+pub fn naming_belt(flight: Name, belt: Name, kind: Name = "wide") -> Schedule {
   Schedule { ..daily(flight, kind: kind), belt }
 }
 

@@ -2,12 +2,13 @@ import json
 import random
 import ./flights { Name }
 import ./halls { Belt }
-import ./june_week { on_belt, week }
+import ./june_week { naming_belt, week }
 import ./timetable { plan }
 
 // Both flights name the only belt, so that every table has a row.
 fn with_names(second_flight: Name = "3L101", shift: Name = "day", belt: Name = "B1") -> Timetable {
-  var season = week([on_belt("201", belt), on_belt(second_flight, belt)], [Belt { name: belt }])
+  var season =
+    week([naming_belt("201", belt), naming_belt(second_flight, belt)], [Belt { name: belt }])
   season.shifts[0].name = shift
   plan(season)
 }

@@ -1,4 +1,5 @@
 import ./calendar { Time, Weekdays }
+import ./june_week { canceled, daily, june, naming_belt, week }
 import ./samples { at, dates }
 
 fn season_of(schedules: [Schedule], opens_before: belt_periods.MinutesBefore = 180) -> Season {
@@ -77,6 +78,22 @@ test "a season with no flights has no periods" {
   expect timetable.peaks.map(peak => peak.belts) == [0, 0]
 }
 
+test "without a hall, there's neither table" {
+  planned = plan(Season { ..week([daily("EK1")]), hall: none })
+  expect planned.belt_plan is none and planned.unplaced is none
+}
+
+test "the peaks by date follow the order of the schedules" {
+  both = [daily("EK1"), Schedule { ..daily("EK2"), dates: june(9, 10) }]
+  peaks = [
+    Repeating { dates: dates("2027-06-07", "2027-06-13", "12..567"), value: 1 },
+    Repeating { dates: dates("2027-06-09", "2027-06-10", "..34..."), value: 2 },
+  ]
+
+  expect plan(week(both)).peaks[0].by_date == peaks
+  expect plan(week(both.reversed())).peaks[0].by_date == peaks.reversed()
+}
+
 test "dates that include no date are refused in a season that's built in code" {
   nothing = each(dates("2027-06-30", "2027-06-01"), dates("2027-06-01", "2027-06-06", "1"))
   usual = season_of([flight(dates("2027-06-01", "2027-06-30"), at("08:00"))])
@@ -87,4 +104,15 @@ test "dates that include no date are refused in a season that's built in code" {
   )
 
   expect plan(season) fails EmptyDates { dates: nothing }
+}
+
+test "of two mistakes, an exception's is reported before a kind's, and after a belt's" {
+  var season = week([daily("EK1")])
+  season.exceptions = [canceled("EK9", june(9, 9))]
+  unlisted = Season { ..season, schedules: [daily("EK1", kind: "tba")] }
+  repeated = Season { ..season, kinds: season.kinds + [season.kinds[0]] }
+  expect plan(each(unlisted, repeated)) fails flights.Problem.no_departure("EK9", june(9, 9))
+
+  season.schedules = [naming_belt("EK1", "B9")]
+  expect plan(season) fails halls.Problem.unknown_belt("EK1", "B9")
 }
