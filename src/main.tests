@@ -2,7 +2,10 @@
 import server/scenarios { CommandResult, run_command, start_command }
 import ./belt_periods { Opening }
 import ./belt_plans { BeltOpening }
-import ./flights { Cancellation, Change }
+import ./flights { Exception, Schedule }
+import ./june_week {
+  canceled, changed_belt, changed_kind, changed_time, daily, june, naming_belt, week,
+}
 import ./repeats { Dated, Repeating, expand }
 import ./samples { at, dates, on }
 import ./seasons { valid_season }
@@ -18,6 +21,29 @@ const named_tables: Str = embed "../examples/named.txt"
 
 fn with_tool(scene: fn()) {
   scenarios.run(main, autostart: false, files: [("summer.json", summer)], scene)
+}
+
+fn run_season(season: Season) -> CommandResult { run_command("", input: json.encode(season)) }
+
+fn refused_with(message: Str) -> CommandResult {
+  CommandResult { exit_code: 1, stderr: "belts: {message}\n" }
+}
+
+// Two flights that can just share a belt.
+fn two_flights(take exceptions: List<Exception> = []) -> Season {
+  Season { ..week([daily("EK1"), daily("EK2", "11:15")]), exceptions }
+}
+
+// The season as JSON, with the JSON `value` at a path such as "hall.belts.0.name". This is how a
+// test sends what a Season can't hold, such as a null or a number that's out of range.
+fn json_with(season: Season, path: Str, value: Str) -> Text {
+  var tree = json.parse(json.encode(season)).tree()
+  expect tree.put_at(path.split('.').list(), json.parse(value).tree())
+  tree.json()
+}
+
+fn expect_refused(path: Str, wrong: Str, message: Str) {
+  expect run_command("", input: json_with(two_flights(), path, wrong)) == refused_with(message)
 }
 
 test "the example's tables are printed, from a file or from standard input" with scenarios {
@@ -139,122 +165,130 @@ test "each format reads back as the timetable of the season that was sent" (seed
   }
 }
 
-fn refusal(message: Str) -> CommandResult {
-  CommandResult { exit_code: 1, stderr: "belts: {message}\n" }
-}
-
 test "a season with a mistake prints no timetable, and exits with 1" with scenarios {
   with_tool(() => {
-    expect run_command("", input: summer.replace("2027-05-12", "2027-11-12")) == refusal(
+    expect run_command("", input: summer.replace("2027-05-12", "2027-11-12")) == refused_with(
       "an exception names FZ015 from 2027-11-12 to 2027-11-12 (UTC) on days 1234567, but it has no departure then"
     )
     expect run_command("", input: summer.replace("EK201", "FZ015"))
-      == refusal("FZ015 is scheduled twice on 2027-03-28 (UTC)")
+      == refused_with("FZ015 is scheduled twice on 2027-03-28 (UTC)")
     expect run_command("", input: summer.replace(`"kind": "wide"`, `"kind": "A380"`))
-      == refusal("EK201 is of the kind A380, which has no belt times")
+      == refused_with("EK201 is of the kind A380, which has no belt times")
     expect run_command("", input: summer.replace(`"name": "narrow"`, `"name": "wide"`))
-      == refusal("the kind wide is listed twice")
-    expect run_command("", input: summer.replace("240", "5000000000")) == refusal(
+      == refused_with("the kind wide is listed twice")
+    expect run_command("", input: summer.replace("240", "5000000000")) == refused_with(
       "the kind wide opens its belt too early: opens_before and peak_opens_before may each be at most 2880 minutes"
     )
     last_summer = summer.replace("2027-10-30", "2027-12-31").replace("2027", "9999")
     expect run_command("", input: last_summer.replace("1.3...7", "1234567"))
-      == refusal("the belt for EK201 on 9999-12-31 (UTC) is outside 0000-01-02 to 9999-12-31")
+      == refused_with("the belt for EK201 on 9999-12-31 (UTC) is outside 0000-01-02 to 9999-12-31")
     expect run_command("", input: `{"schedules": [], "kinds": [], "shifts": []}`)
-      == refusal("there has to be at least one shift")
+      == refused_with("there has to be at least one shift")
     expect run_command("", input: summer.replace("18:00", "06:00"))
-      == refusal("the shifts day and night have the same name or the same start")
+      == refused_with("the shifts day and night have the same name or the same start")
     expect run_command("", input: summer.replace("2027-07-31", "2027-06-30"))
-      == refusal(`"peak_dates[0]": must include at least one date`)
+      == refused_with(`"peak_dates[0]": must include at least one date`)
   })
-}
-
-// Two flights that can just share a belt.
-const two_flights = `{"schedules": [`
-  + `{"flight": "EK1", "kind": "wide", "departs": "08:00",`
-  + ` "dates": {"from": "2027-06-07", "to": "2027-06-13"}},`
-  + `{"flight": "EK2", "kind": "wide", "departs": "11:15",`
-  + ` "dates": {"from": "2027-06-07", "to": "2027-06-13"}}],`
-  + `"kinds": [{"name": "wide", "opens_before": 180, "peak_opens_before": 240},`
-  + ` {"name": "a380", "opens_before": 180, "belts": 2}],`
-  + `"shifts": [{"name": "day", "starts": "06:00"}],`
-  + `"hall": {"clear_minutes": 15, "belts": [{"name": "B1"}, {"name": "B2"}, {"name": "B3"}]}}`
-
-fn expect_refused(right: Str, wrong: Str, message: Str) {
-  expect run_command("", input: two_flights.replace(right, wrong)) == refusal(message)
 }
 
 test "a hall with a mistake is refused, and the message says which" with scenarios {
   with_tool(() => {
+    expect_refused("hall.belts", "[]", "the hall has to have at least one belt")
+    expect_refused("hall.belts.1.name", `"B1"`, "the belt B1 is listed twice")
     expect_refused(
-      `{"name": "B1"}, {"name": "B2"}, {"name": "B3"}`,
-      "",
-      "the hall has to have at least one belt",
-    )
-    expect_refused("B2", "B1", "the belt B1 is listed twice")
-    expect_refused(
-      `"B1"`,
-      `"B1", "kinds": []`,
+      "hall.belts.0.kinds",
+      "[]",
       "the belt B1 has empty `kinds`: list some, or leave it out to serve all",
     )
     expect_refused(
-      `"B1"`,
-      `"B1", "kinds": ["narrow"]`,
+      "hall.belts.0.kinds",
+      `["narrow"]`,
       "the belt B1 serves the kind narrow, which isn't in the season's `kinds`",
     )
     expect_refused(
-      "B2",
-      "B2 ",
+      "hall.belts.1.name",
+      `"B2 "`,
       `"hall.belts[1].name": can't be blank, or begin or end with a space`,
     )
     expect_refused(
-      `"B1"`,
-      `"B1", "closed": [{"from": "2027-06-09", "to": "2027-06-08"}]`,
+      "hall.belts.0.closed",
+      `[{"from": "2027-06-09", "to": "2027-06-08"}]`,
       `"hall.belts[0].closed[0]": must include at least one date`,
     )
     expect_refused(
-      `"B1"`,
-      `"B1", "closed": [{"from": "2027-06-09", "to": null}]`,
+      "hall.belts.0.closed",
+      `[{"from": "2027-06-09", "to": null}]`,
       "\"hall.belts[0].closed[0]\": needs a `to` date, unless it has only `from`",
     )
   })
 }
 
-// The two flights, with a further member in EK1's schedule and at most one exception of that
-// flight.
-fn with_belt(member: Str, exception: Str = "") -> Text {
-  week = `"flight": "EK1", "dates": {"from": "2027-06-07", "to": "2027-06-13"}`
-  exceptions = if exception.is_empty() { "" } else { "\{{week}, {exception}}" }
-  two_flights
-    .replace(`"08:00",`, "\"08:00\", {member},")
-    .replace(`"shifts"`, "\"exceptions\": [{exceptions}], \"shifts\"")
-}
-
-test "a belt that isn't in the hall is refused, even for canceled departures" with scenarios {
+test "a clearing time or a number of belts is refused just outside its range" with scenarios {
+  (clearing, count) = ("hall.clear_minutes", "kinds.1.belts")
   with_tool(() => {
-    (unknown, left_out) = (`"belt": "B9"`, `"belt": null`)
-    for season in [
-      with_belt(unknown),
-      with_belt(unknown, `"action": "cancel"`),
-      with_belt(left_out, `"action": "change", "belt": "B9"`),
-    ] {
-      expect run_command("", input: season)
-        == refusal("EK1 is given the belt B9, which isn't in the hall")
+    for wrong in ["-1", "241"] {
+      expect_refused(clearing, wrong, `"hall.clear_minutes": must be 0 to 240`)
     }
 
-    added = with_belt(left_out, `"action": "add", "kind": "wide", "departs": "14:00", "belt": "B9"`)
-    expect run_command(
-      "",
-      input: added.replace(`[{"flight": "EK1", "dates"`, `[{"flight": "EK3", "dates"`),
-    ) == refusal("EK3 is given the belt B9, which isn't in the hall")
+    for wrong in ["0", "9"] {
+      expect_refused(count, wrong, `"kinds[1].belts": must be 1 to 8`)
+    }
+
+    for (path, limit) in [(clearing, "0"), (clearing, "240"), (count, "1"), (count, "8")] {
+      expect run_command("", input: json_with(two_flights(), path, limit)).exit_code == 0
+    }
   })
 }
 
-test "a missed belt adds a last table, and is no mistake" with scenarios {
+test "a belt that isn't in the hall is refused, even for canceled departures" with scenarios {
+  unknown = week([naming_belt("EK1", "B9"), daily("EK2", "11:15")])
   with_tool(() => {
-    fitting = with_belt(`"belt": "B3"`)
-    too_wide = with_belt(`"belt": "B3"`, `"action": "change", "kind": "a380"`)
-    printed = run_command("", input: too_wide)
+    for season in [
+      unknown,
+      Season { ..unknown, exceptions: [canceled("EK1", june(7, 13))] },
+      two_flights([changed_belt("EK1", june(7, 13), "B9")]),
+    ] {
+      expect run_season(season) == refused_with("EK1 is given the belt B9, which isn't in the hall")
+    }
+
+    expect run_season(two_flights([:add(Schedule { ..daily("EK3", "14:00"), belt: "B9" })]))
+      == refused_with("EK3 is given the belt B9, which isn't in the hall")
+  })
+}
+
+test "a belt is refused in a season with no hall" with scenarios {
+  season = Season { ..week([naming_belt("EK1", "B1"), daily("EK2", "11:15")]), hall: none }
+  with_tool(() => {
+    expect run_season(season)
+      == refused_with("EK1 is given the belt B1, but the season has no hall")
+    expect run_command("", input: json_with(season, "schedules.0.belt", "null")).exit_code == 0
+  })
+}
+
+test "a null belt counts as left out" with scenarios {
+  changed = two_flights([changed_belt("EK1", june(7, 13), "B1")])
+  with_tool(() => {
+    expect run_command("", input: json_with(two_flights(), "schedules.0.belt", "null"))
+      == run_season(two_flights())
+    expect run_command("", input: json_with(changed, "exceptions.0.belt", "null")) == refused_with(
+      "the change of EK1 from 2027-06-07 to 2027-06-13 (UTC) on days 1234567 needs `departs`, `kind` or `belt`"
+    )
+  })
+}
+
+test "a null hall, or null or repeated kinds on a belt, print as if they were left out" {
+  (season, format) = (week([daily("EK1")]), each(Format.all))
+  expect render(json_with(season, "hall", "null"), format)
+    == render(json.encode(Season { ..season, hall: none }), format)
+  expect render(json_with(season, "hall.belts.0.kinds", each("null", `["wide", "wide"]`)), format)
+    == render(json.encode(season), format)
+}
+
+test "a missed belt adds a last table, and is no mistake" with scenarios {
+  fitting = week([naming_belt("EK1", "B3"), daily("EK2", "11:15")])
+  too_wide = Season { ..fitting, exceptions: [changed_kind("EK1", june(7, 13), "a380")] }
+  with_tool(() => {
+    printed = run_season(too_wide)
     expect printed.exit_code == 0 and printed.stderr == ""
     expect printed.stdout.lines().last_items(4) == [
       "",
@@ -263,7 +297,7 @@ test "a missed belt adds a last table, and is no mistake" with scenarios {
       "2027-06-07  2027-06-13  1234567  B3    EK1     09:00  12:00",
     ]
 
-    expect render(too_wide, :json)
+    expect render(json.encode(too_wide), :json)
       .words()
       .list()
       .join("")
@@ -271,62 +305,12 @@ test "a missed belt adds a last table, and is no mistake" with scenarios {
         `"unplaced":[],"missed_belts":[{"dates":{"from":"2027-06-07","to":"2027-06-13","days":"1234567"},`
           + `"value":{"belt":"B3","flight":"EK1","opens":"09:00","closes":"12:00"}}]}`
       )
-    expect render(fitting, :json).ends_with("\"unplaced\": []\n}\n")
+    expect render(json.encode(fitting), :json).ends_with("\"unplaced\": []\n}\n")
   })
-}
-
-test "a belt is refused in a season with no hall" with scenarios {
-  with_tool(() => {
-    season = with_belt(`"belt": "B1"`).cut_text(`,"hall"`).0 + "}"
-    expect run_command("", input: season)
-      == refusal("EK1 is given the belt B1, but the season has no hall")
-    expect run_command("", input: season.replace(`"B1"`, "null")).exit_code == 0
-  })
-}
-
-test "a null belt counts as left out" with scenarios {
-  with_tool(() => {
-    left_out = `"belt": null`
-    expect run_command("", input: with_belt(left_out)) == run_command("", input: two_flights)
-    expect run_command("", input: with_belt(left_out, `"action": "change", "belt": null`))
-      == refusal(
-        "the change of EK1 from 2027-06-07 to 2027-06-13 (UTC) on days 1234567 needs `departs`, `kind` or `belt`"
-      )
-  })
-}
-
-test "a clearing time or a number of belts is refused just outside its range" with scenarios {
-  with_tool(() => {
-    for wrong in [": -1", ": 241"] {
-      expect_refused(": 15", wrong, `"hall.clear_minutes": must be 0 to 240`)
-    }
-
-    for wrong in [": 0}", ": 9}"] {
-      expect_refused(": 2}", wrong, `"kinds[1].belts": must be 1 to 8`)
-    }
-
-    for (usual, limit) in [(": 15", ": 0"), (": 15", ": 240"), (": 2}", ": 1}"), (": 2}", ": 8}")] {
-      expect run_command("", input: two_flights.replace(usual, limit)).exit_code == 0
-    }
-  })
-}
-
-// EK1 alone, with an exception on the 9th for each step, which is a new time or "cancel".
-fn retimed(departs: Str, steps: Str) -> Season {
-  var season = json.decode_strict<Season>(two_flights.replace("08:00", departs))
-  season.schedules.truncate(1)
-  ninth = dates("2027-06-09", "2027-06-09")
-  for step in steps.words() {
-    season.exceptions.push(match step {
-      "cancel" => :cancel(Cancellation { flight: "EK1", dates: ninth })
-      else => :change(Change { flight: "EK1", dates: ninth, departs: at(step) })
-    })
-  }
-
-  season
 }
 
 test "a change of over 12 hours with no +1 or -1 is refused, whatever follows" with scenarios {
+  // Each step is an exception on the 9th, with a new time or "cancel".
   (departs, steps) = each(
     ("23:30", "00:15"),
     ("23:30", "00:15 cancel"),
@@ -335,10 +319,15 @@ test "a change of over 12 hours with no +1 or -1 is refused, whatever follows" w
     ("08:00", "20:01"),
   )
 
-  season = retimed(departs, steps)
+  var season = week([daily("EK1", departs)])
+  season.exceptions = steps.words().map(step => match step {
+    "cancel" => canceled("EK1", june(9, 9))
+    else => changed_time("EK1", june(9, 9), step)
+  })
+
   with_tool(() => {
     for sent in [season, Season { ..season, hall: none }] {
-      expect run_command("", input: json.encode(sent)) == refusal(
+      expect run_season(sent) == refused_with(
         "a change moves EK1 on 2027-06-09 (UTC) by over 12 hours: put `+1` or `-1` after `departs` for the next or the previous day, or else send a `cancel` and an `add`"
       )
     }

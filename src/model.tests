@@ -333,7 +333,7 @@ fn expect_timetable(season: Season, flown: [Flown]) {
   ) == pieces.sorted()
 }
 
-fn refusal(season: Season) -> Problem? {
+fn flight_problem(season: Season) -> Problem? {
   _ = plan(season) catch Problem(problem) { return problem }
   none
 }
@@ -346,7 +346,7 @@ fn expect_messages(draft: Season) {
   for schedule in draft.schedules {
     season.schedules.push(schedule)
     if receive(edit flown, :add(schedule)) is some(problem) {
-      expect refusal(season) == problem
+      expect flight_problem(season) == problem
       problems.push(problem)
       season.schedules.pop()
     }
@@ -355,13 +355,13 @@ fn expect_messages(draft: Season) {
   for exception in draft.exceptions {
     season.exceptions.push(exception)
     if receive(edit flown, exception) is some(problem) {
-      expect refusal(season) == problem
+      expect flight_problem(season) == problem
       problems.push(problem)
       season.exceptions.pop()
     }
   }
 
-  expect refusal(draft) == problems.first()
+  expect flight_problem(draft) == problems.first()
   expect_timetable(season, flown)
 }
 
@@ -398,7 +398,7 @@ fn expect_kinds(draft: Season) {
 fn expect_slips(draft: Season) {
   slips = draft.schedules.filter_map(it => slip_in(:add(it)))
     + draft.exceptions.filter_map(it => slip_in(it))
-  if slips.first() is some(slip) { expect refusal(draft) == slip }
+  if slips.first() is some(slip) { expect flight_problem(draft) == slip }
 
   expect_kinds(Season {
     ..draft,

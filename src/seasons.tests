@@ -17,7 +17,7 @@ type DayIndex = Int where 0 <= it <= 15
 type HalfHour = Int where 0 <= it < 48
 type DayShift = Int where -1 <= it <= 1
 type Lead = Int where 1 <= it <= 1600
-type Action = add | cancel | retime | swap_aircraft | change_nothing
+type Action = add | cancel | change_time | change_kind | change_nothing
 
 data Span { one: DayIndex, other: DayIndex, flags: [Bool; 7] }
 
@@ -61,8 +61,9 @@ fn Message.exception(self, action: Action) -> Exception {
   match action {
     :add => :add(@schedule())
     :cancel => :cancel(Cancellation { flight: @flight.name, dates: @span.pattern() })
-    :retime => :change(Change { flight: @flight.name, dates: @span.pattern(), departs: @departs() })
-    :swap_aircraft =>
+    :change_time =>
+      :change(Change { flight: @flight.name, dates: @span.pattern(), departs: @departs() })
+    :change_kind =>
       :change(Change { flight: @flight.name, dates: @span.pattern(), kind: @aircraft.name })
     :change_nothing => :change(Change { flight: @flight.name, dates: @span.pattern() })
   }

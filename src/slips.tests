@@ -45,7 +45,7 @@ fn periods(timetable: Timetable) -> List<Text> {
   })
 }
 
-fn refusal<E: Shown>(attempt: fn() -> Timetable fails E) -> Text {
+fn error_message<E: Shown>(attempt: fn() -> Timetable fails E) -> Text {
   _ = attempt() catch e { return "{e}" }
   "accepted"
 }
@@ -61,10 +61,10 @@ test "dates with no end are refused, wherever they are" {
   )
 
   why = "needs a `to` date, unless it has only `from`"
-  expect refusal(() => planned([dates])) == "\"schedules[0].dates\": {why}"
-  expect refusal(() => planned(peak_dates: dates)) == "\"peak_dates[0]\": {why}"
+  expect error_message(() => planned([dates])) == "\"schedules[0].dates\": {why}"
+  expect error_message(() => planned(peak_dates: dates)) == "\"peak_dates[0]\": {why}"
   for sent in [cancel(dates), change(dates, `, "departs": "09:00"`), add(dates)] {
-    expect refusal(() => planned(exceptions: sent)) == "\"exceptions[0].dates\": {why}"
+    expect error_message(() => planned(exceptions: sent)) == "\"exceptions[0].dates\": {why}"
   }
 }
 
@@ -80,7 +80,7 @@ test "null weekdays aren't taken for every day" {
     `{"from": "2027-03-29", "to": "2027-04-29", "days": null}`,
   )
 
-  expect refusal(() => planned([dates])) == `"schedules[0].dates.days": is null`
+  expect error_message(() => planned([dates])) == `"schedules[0].dates.days": is null`
 }
 
 test "a range may span 731 dates, and a season more" {
@@ -98,14 +98,14 @@ test "a range of 732 dates is refused, whatever its weekdays and whatever is can
   )
 
   why = "is scheduled from 2027-03-28 to 2029-03-28 (UTC), but a range may span at most 731 dates"
-  expect refusal(() => planned([dates])) == "EK1 {why}"
-  expect refusal(() => planned([dates], cancel(`{"from": "2029-01-01", "to": "2029-12-31"}`)))
+  expect error_message(() => planned([dates])) == "EK1 {why}"
+  expect error_message(() => planned([dates], cancel(`{"from": "2029-01-01", "to": "2029-12-31"}`)))
     == "EK1 {why}"
-  expect refusal(() => planned(exceptions: add(dates))) == "EK2 {why}"
+  expect error_message(() => planned(exceptions: add(dates))) == "EK2 {why}"
 }
 
 test "an addition that runs to the end of the calendar is refused" {
-  expect refusal(() => planned(exceptions: add(`{"from": "2027-03-28", "to": "9999-12-31"}`)))
+  expect error_message(() => planned(exceptions: add(`{"from": "2027-03-28", "to": "9999-12-31"}`)))
     == "EK2 is scheduled from 2027-03-28 to 9999-12-31 (UTC), but a range may span at most 731 dates"
 }
 
@@ -138,17 +138,17 @@ test "a longer belt time is refused, even if it's never used" {
     each((180, 2881), (2881, none), (2881, 2881), (1_000_000_000, 1_000_000_000))
   why =
     "opens its belt too early: opens_before and peak_opens_before may each be at most 2880 minutes"
-  expect refusal(() => planned(kinds: kind("wide", opens, peak))) == "the kind wide {why}"
-  expect refusal(() => planned(kinds: "{wide},{kind("spare", opens, peak)}"))
+  expect error_message(() => planned(kinds: kind("wide", opens, peak))) == "the kind wide {why}"
+  expect error_message(() => planned(kinds: "{wide},{kind("spare", opens, peak)}"))
     == "the kind spare {why}"
 }
 
 test "the limit is given for a belt time that can't even be read" {
-  expect refusal(() => planned(kinds: kind("wide", each(2881, 10_800), 240)))
+  expect error_message(() => planned(kinds: kind("wide", each(2881, 10_800), 240)))
     == `"kinds[0]": opens_before may be at most 2880 minutes`
-  expect refusal(() => planned(kinds: kind("wide", 180, 10_000_000_000)))
+  expect error_message(() => planned(kinds: kind("wide", 180, 10_000_000_000)))
     == `"kinds[0].peak_opens_before": must be 0 to 2880`
-  expect refusal(() => planned(kinds: kind("wide", 2880, 240)))
+  expect error_message(() => planned(kinds: kind("wide", 2880, 240)))
     == `"kinds[0]": needs closes_before < opens_before <= peak_opens_before`
 }
 
@@ -161,7 +161,7 @@ test "a change that gives no time, kind or belt is refused" {
     `, "belt": null`,
     `, "departs": null, "kind": null, "belt": null`,
   )
-  expect refusal(() => planned(exceptions: change(`{"from": "2027-05-01"}`, rest)))
+  expect error_message(() => planned(exceptions: change(`{"from": "2027-05-01"}`, rest)))
     == "the change of EK1 from 2027-05-01 to 2027-05-01 (UTC) on days 1234567 needs `departs`, `kind` or `belt`"
 }
 
