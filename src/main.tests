@@ -1,15 +1,11 @@
 // These tests run the real main on a simulated machine.
 import server/scenarios { CommandResult, run_command, start_command }
-import ./belt_periods { Opening }
-import ./belt_plans { BeltOpening }
 import ./flights { Exception, Schedule }
 import ./june_week {
-  canceled, changed_belt, changed_kind, changed_time, daily, june, naming_belt, week,
+  canceled, changed_belt, changed_kind, changed_time, daily, june, naming_belt, plain_belts, week,
 }
-import ./repeats { Dated, Repeating, expand }
-import ./samples { at, dates, on }
-import ./seasons { valid_season }
-import ./shifts { Piece }
+import ./read_back { expect_printed }
+import ./seasons { valid_season, with_named_belts }
 import ./timetable { Timetable }
 
 const summer: Str = embed "../examples/summer.json"
@@ -44,6 +40,13 @@ fn json_with(season: Season, path: Str, value: Str) -> Text {
 
 fn expect_refused(path: Str, wrong: Str, message: Str) {
   expect run_command("", input: json_with(two_flights(), path, wrong)) == refused_with(message)
+}
+
+// Expects all three formats to read back as the season's timetable.
+fn expect_read_back(season: Season) {
+  (planned, input) = (timetable.plan(season), json.encode(season))
+  expect json.decode_strict<Timetable>(render(input, :json)) == planned
+  expect_printed(planned, render(input, :patterns), render(input, :dates))
 }
 
 test "the example's tables are printed, from a file or from standard input" with scenarios {
@@ -97,72 +100,25 @@ test "--format json has the library's timetable" with scenarios {
   })
 }
 
-// Returns the cells of each table's rows, without its title and headings.
-fn read_tables(printed: Str) -> List<List<List<Text>>> {
-  printed.split_text("\n\n")
-    .map(section => section.lines()[2..].map(row => row.words().map(cell => "{cell}")))
-}
-
-// Expects a table to hold just these patterns, whether it has a row for each or for each date.
-fn expect_rows<T: Key + Copy>(
-  patterns: [Repeating<T>],
-  by_pattern: [List<Text>],
-  by_date: [List<Text>],
-  parse: fn([Text]) -> T,
-) {
-  expect by_pattern.map(row => Repeating {
-    dates: dates(row[0], row[1], row[2]),
-    value: parse(row[3..]),
-  }) == patterns
-
-  expect by_date.map(row => Dated { day: on(row[0]), value: parse(row[1..]) })
-    == expand(patterns).sorted_by(it => it.day)
-}
-
-fn read_opening(cells: [Text]) -> Opening {
-  Opening { flight: cells[0], opens: at(cells[1]), closes: at(cells[2]) }
-}
-
 test "each format reads back as the timetable of the season that was sent" (seed: Int) {
   season = valid_season(seed)
-  planned = timetable.plan(season)
-  input = json.encode(season)
-  expect json.decode_strict<Timetable>(render(input, :json)) == planned
+  expect_read_back(season)
+  expect_read_back(with_named_belts(season, seed))
+}
 
-  by_pattern = read_tables(render(input, :patterns))
-  by_date = read_tables(render(input, :dates))
-  table_count = if season.hall is none { 4 } else { 6 }
-  expect by_pattern.size == table_count and by_date.size == table_count
-  expect_rows(planned.periods, by_pattern[0], by_date[0], read_opening)
+test "all seven tables read back, in a hall whose belts aren't in the order of their names" {
+  season = week(
+    [
+      naming_belt("EK1", "B1"),
+      naming_belt("EK2", "B1"),
+      naming_belt("EK3", "B3"),
+      naming_belt("EK4", "B3"),
+    ],
+    plain_belts(3).reversed(),
+  )
 
-  expect_rows(planned.pieces, by_pattern[1], by_date[1], cells => Piece {
-    shift: cells[0],
-    flight: cells[1],
-    opens: at(cells[2]),
-    closes: at(cells[3]),
-  })
-
-  daily_peaks = planned.peaks.flat_map(peak => peak.by_date.map(it => Repeating {
-    dates: it.dates,
-    value: "{peak.shift} {it.value}",
-  }))
-
-  expect_rows(daily_peaks, by_pattern[2], by_date[2], cells => cells.join(" "))
-
-  expect by_pattern[3].map(cells => cells.join(" "))
-    == planned.peaks.map(peak => "{peak.shift} {peak.belts}")
-  expect by_date[3] == by_pattern[3]
-
-  if planned.belt_plan is some(placed) and planned.unplaced is some(unplaced) {
-    expect_rows(placed, by_pattern[4], by_date[4], cells => BeltOpening {
-      belt: cells[0],
-      flight: cells[1],
-      opens: at(cells[2]),
-      closes: at(cells[3]),
-    })
-
-    expect_rows(unplaced, by_pattern[5], by_date[5], read_opening)
-  }
+  expect timetable.plan(season).missed_belts?.size == 2
+  expect_read_back(season)
 }
 
 test "a season with a mistake prints no timetable, and exits with 1" with scenarios {
@@ -331,6 +287,23 @@ test "a change of over 12 hours with no +1 or -1 is refused, whatever follows" w
         "a change moves EK1 on 2027-06-09 (UTC) by over 12 hours: put `+1` or `-1` after `departs` for the next or the previous day, or else send a `cancel` and an `add`"
       )
     }
+  })
+}
+
+test "of two mistakes, an exception's is reported before a kind's, and after a belt's"
+    with scenarios {
+  season = Season { ..week([daily("EK1")]), exceptions: [canceled("EK9", june(9, 9))] }
+  unlisted = Season { ..season, schedules: [daily("EK1", kind: "tba")] }
+  repeated = Season { ..season, kinds: season.kinds + [season.kinds[0]] }
+  with_tool(() => {
+    for sent in [unlisted, repeated] {
+      expect run_season(sent) == refused_with(
+        "an exception names EK9 from 2027-06-09 to 2027-06-09 (UTC) on days 1234567, but it has no departure then"
+      )
+    }
+
+    expect run_season(Season { ..season, schedules: [naming_belt("EK1", "B9")] })
+      == refused_with("EK1 is given the belt B9, which isn't in the hall")
   })
 }
 

@@ -273,7 +273,7 @@ test "a crowded hall matches the model's" (seed: Int) { expect_model(crowded_hal
 
 // Names a belt in about half of the schedules, additions and changes, whether or not they fit
 // there. Some are named by a further change that gives nothing else.
-fn with_named_belts(take season: Season, seed: Int) -> Season {
+pub fn with_named_belts(take season: Season, seed: Int) -> Season {
   belt_names = season.hall?.belts.map(belt => belt.name) else return season
   var rng = random.new(seed)
   for edit schedule in season.schedules {

@@ -1,5 +1,5 @@
 import ./calendar { Time, Weekdays }
-import ./june_week { canceled, daily, june, naming_belt, week }
+import ./june_week { daily, june, week }
 import ./samples { at, dates }
 
 fn season_of(schedules: [Schedule], opens_before: belt_periods.MinutesBefore = 180) -> Season {
@@ -104,15 +104,4 @@ test "dates that include no date are refused in a season that's built in code" {
   )
 
   expect plan(season) fails EmptyDates { dates: nothing }
-}
-
-test "of two mistakes, an exception's is reported before a kind's, and after a belt's" {
-  var season = week([daily("EK1")])
-  season.exceptions = [canceled("EK9", june(9, 9))]
-  unlisted = Season { ..season, schedules: [daily("EK1", kind: "tba")] }
-  repeated = Season { ..season, kinds: season.kinds + [season.kinds[0]] }
-  expect plan(each(unlisted, repeated)) fails flights.Problem.no_departure("EK9", june(9, 9))
-
-  season.schedules = [naming_belt("EK1", "B9")]
-  expect plan(season) fails halls.Problem.unknown_belt("EK1", "B9")
 }
