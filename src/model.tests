@@ -217,6 +217,28 @@ fn ModelHall.try_again(edit self, flown: [Flown]) {
   }
 }
 
+// The hall once all of the season's messages have come.
+fn model_hall(season: Season, hall: Hall) -> ModelHall {
+  closed = hall.belts.map(belt => Set.of(belt.closed.flat_map(it => dates_of(it))))
+  var model = ModelHall { season, hall, closed }, flown = List<Flown>()
+  for schedule in season.schedules { expect receive(edit flown, :add(schedule)) is none }
+
+  var groups = List<List<Flown>>()
+  for schedule in season.schedules.filter(it => it.belt is not none)
+      + season.schedules.filter(it => it.belt is none) {
+    groups.push(model.try_named(model.group_of(:add(schedule), flown)))
+  }
+
+  for group in groups { model.place(group) }
+  for message in season.exceptions {
+    expect receive(edit flown, message) is none
+    model.follow(message, flown)
+    model.try_again(flown)
+  }
+
+  model
+}
+
 fn period_line(label: Str, period: ModelPeriod) -> Text {
   line(time.date(period.opens), label, period.opens, period.closes)
 }
@@ -225,74 +247,66 @@ fn belt_line(row: BeltOpening) -> Text {
   "{row.belt} {row.flight} {row.opens.minutes} {row.closes.minutes}"
 }
 
-fn expect_belt_plan(season: Season, timetable: Timetable) {
-  hall = season.hall else {
-    expect timetable.belt_plan is none and timetable.unplaced is none
-    expect timetable.missed_belts is none
-    return
-  }
+fn expect_order_by_belt(patterns: [Repeating<BeltOpening>], hall: Hall) {
+  expect patterns
+    .map(it => {
+      position = hall.belts.find_where(belt => belt.name == it.value.belt) else panic("it's a belt")
+      (position, it.value.opens.minutes, it.value.flight, it.dates.first, it.value.closes.minutes)
+    })
+    .is_sorted()
+}
 
-  closed = hall.belts.map(belt => Set.of(belt.closed.flat_map(it => dates_of(it))))
-  var model = ModelHall { season, hall, closed }, flown = List<Flown>()
-  for schedule in season.schedules { expect receive(edit flown, :add(schedule)) is none }
-
-  var waiting = List<List<Flown>>()
-  for schedule in season.schedules.filter(it => it.belt is not none)
-      + season.schedules.filter(it => it.belt is none) {
-    waiting.push(model.try_named(model.group_of(:add(schedule), flown)))
-  }
-
-  for group in waiting { model.place(group) }
-  for message in season.exceptions {
-    expect receive(edit flown, message) is none
-    model.follow(message, flown)
-    model.try_again(flown)
-  }
-
+fn expect_belt_plan(timetable: Timetable, model: ModelHall) {
   placed = timetable.belt_plan else panic("a hall has a belt plan")
   expect lines(placed, belt_line)
     == model.held
       .flat_map(
-        it => hall.belts[it.first..it.last + 1].map(
+        it => model.hall.belts[it.first..it.last + 1].map(
           belt => period_line("{belt.name} {it.flown.flight}", it.period)
         )
       )
       .sorted()
 
+  expect_order_by_belt(placed, model.hall)
+}
+
+fn expect_unplaced(timetable: Timetable, model: ModelHall, flown: [Flown]) {
+  unplaced = timetable.unplaced else panic("a hall has a list of what it can't take")
+  with_belts = Set.of(model.held.map(it => (it.flown.flight, it.flown.date)))
+  without = flown.filter(it => not with_belts.has((it.flight, it.date)))
+  expect lines(unplaced, it => "{it.flight} {it.opens.minutes} {it.closes.minutes}")
+    == without.map(it => period_line(it.flight, model_period(model.season, it))).sorted()
+
+  expect unplaced.map(it => (it.value.flight, it.dates.first, it.value.opens.minutes)).is_sorted()
+}
+
+fn expect_missed_belts(timetable: Timetable, model: ModelHall, flown: [Flown]) {
   first_belts =
-    Map.of(model.held, it => ((it.flown.flight, it.flown.date), hall.belts[it.first].name))
+    Map.of(model.held, it => ((it.flown.flight, it.flown.date), model.hall.belts[it.first].name))
   elsewhere = flown.filter_map(it => {
     named = try it.belt
     if first_belts.get((it.flight, it.date)) == named { return none }
-    period_line("{named} {it.flight}", model_period(season, it))
+    period_line("{named} {it.flight}", model_period(model.season, it))
   })
 
   missed = timetable.missed_belts else []
   expect lines(missed, belt_line) == elsewhere.sorted()
   expect (timetable.missed_belts is none) == elsewhere.is_empty()
-
-  unplaced = timetable.unplaced else panic("a hall has a list of what it can't take")
-  with_belts = Set.of(model.held.map(it => (it.flown.flight, it.flown.date)))
-  flown.retain(it => not with_belts.has((it.flight, it.date)))
-  expect lines(unplaced, it => "{it.flight} {it.opens.minutes} {it.closes.minutes}")
-    == flown.map(it => period_line(it.flight, model_period(season, it))).sorted()
-
-  expect unplaced.map(it => (it.value.flight, it.dates.first, it.value.opens.minutes)).is_sorted()
-  for patterns in [placed, missed] {
-    expect patterns
-      .map(it => {
-        position =
-          hall.belts.find_where(belt => belt.name == it.value.belt) else panic("it's a belt")
-        (position, it.value.opens.minutes, it.value.flight, it.dates.first, it.value.closes.minutes)
-      })
-      .is_sorted()
-  }
+  expect_order_by_belt(missed, model.hall)
 }
 
 fn expect_timetable(season: Season, flown: [Flown]) {
   timetable = plan(season)
   expect_order(season, timetable)
-  expect_belt_plan(season, timetable)
+  if season.hall is some(hall) {
+    model = model_hall(season, hall)
+    expect_belt_plan(timetable, model)
+    expect_unplaced(timetable, model, flown)
+    expect_missed_belts(timetable, model, flown)
+  } else {
+    expect timetable.belt_plan is none and timetable.unplaced is none
+    expect timetable.missed_belts is none
+  }
 
   open = flown.map(it => model_period(season, it))
   expect lines(timetable.periods, it => "{it.flight} {it.opens.minutes} {it.closes.minutes}")
