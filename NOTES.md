@@ -47,7 +47,6 @@
 - An exception names the UTC date that a departure is listed under, even for one at `00:15+1`. It
   passes over dates that have no departure, so a `change` never adds one. A `change` may give what
   the departure already has.
-- Belts and departures have to fall from 0000-01-02 to 9999-12-31, in local time.
 
 ### Placing departures
 

@@ -14,9 +14,15 @@ const hall: Str = embed "../examples/hall.json"
 const hall_tables: Str = embed "../examples/hall.txt"
 const named: Str = embed "../examples/named.json"
 const named_tables: Str = embed "../examples/named.txt"
+const readme: Str = embed "../README.md"
 
 fn with_tool(scene: fn()) {
   scenarios.run(main, autostart: false, files: [("summer.json", summer)], scene)
+}
+
+// The first part of README.md that lies between these two texts.
+fn readme_between(start: Str, end: Str) -> Str {
+  (readme.cut_text(start).1 else panic("README.md has its first season")).cut_text(end).0
 }
 
 fn run_season(season: Season) -> CommandResult { run_command("", input: json.encode(season)) }
@@ -47,6 +53,13 @@ fn expect_read_back(season: Season) {
   (planned, input) = (timetable.plan(season), json.encode(season))
   expect json.decode_strict<Timetable>(render(input, :json)) == planned
   expect_printed(planned, render(input, :patterns), render(input, :dates))
+}
+
+test "README.md's first season prints what it shows" with scenarios {
+  with_tool(() => {
+    expect run_command("", input: readme_between("tmp/main <<'END'\n", "END\n"))
+      == CommandResult { stdout: readme_between("```text\n", "```") }
+  })
 }
 
 test "the example's tables are printed, from a file or from standard input" with scenarios {
