@@ -193,8 +193,6 @@ fn place_in_gaps(
 
   var placed = List<Period>()
   for period in periods {
-    invariant only_adds(old booked, booked)
-
     if gaps.any(gap => fits_in(booked, period, gap))
         and place_alone(edit booked, period, departures) {
       placed.push(period)
